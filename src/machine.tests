@@ -1,0 +1,35 @@
+fn Machine.write(edit self, start: Address, bytes: [u8]) { @apply(:write(Write { start, bytes })) }
+
+test "at power-on only work RAM is valid, and it holds zeros" {
+  snapshot = Machine().snapshot()
+  for address in [0x2000, 0x7FFF] { expect snapshot.get(address) == 0 }
+  for address in [-1, 0, 0x1FFF, 0x8000, 0xFFFF, 0x12000] { expect snapshot.get(address) is none }
+}
+
+test "a bank keeps its bytes while it's switched out" {
+  var machine = Machine()
+  machine.apply(:switch_bank(0, 63))
+  machine.write(0x9FFF, [7])
+  machine.apply(:switch_bank(0, 0))
+  expect machine.peek(0x9FFF) == 0
+  machine.apply(:switch_bank(0, none))
+  expect machine.peek(0x9FFF) is none
+  machine.apply(:switch_bank(3, 63))
+  expect machine.peek(0xFFFF) == 7
+}
+
+test "a write shows in every window that has its bank" {
+  var machine = Machine()
+  machine.apply(:switch_bank(0, 5))
+  machine.apply(:switch_bank(2, 5))
+  machine.write(0x8010, [9])
+  expect machine.peek(0xC010) == 9
+}
+
+test "a write keeps the bytes that land in valid memory, and loses the rest" {
+  var machine = Machine()
+  machine.write(0x1FFF, [1, 2])
+  machine.write(0x7FFF, [3, 4])
+  machine.apply(:switch_bank(0, 0))
+  expect [0x1FFF, 0x2000, 0x7FFF, 0x8000].map(at => machine.peek(at)) == [none, 2, 3, 0]
+}
