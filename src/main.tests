@@ -42,6 +42,15 @@ test "of the emulators that arrive at once, exactly one is let in" {
   })
 }
 
+test "an emulator gets no replies, until a bad line ends its connection" {
+  with_server(() => {
+    whole_bank = "write 0x8000 {"ab".repeat(0x2000)}\n"
+    expect send("game", "publish\nbank 0 1\n{whole_bank}frame 1\n") == "ok\n"
+    expect send_last("game", "bank 0 64\n") == "error bad_command\n"
+    expect send_last("next", "publish\n{"a".repeat(20_000)}") == "ok\nerror too_long\n"
+  })
+}
+
 test "a shutdown doesn't wait for idle clients" {
   with_server(() => {
     expect send("game", "publish\n") == "ok\n"

@@ -1,0 +1,14 @@
+test "an emulator's lines" {
+  write = Write { start: 0xFFFE, bytes: [0x0A, 0xFF] }
+  expect emulator_line("write 0xFFFE 0aFF") == :event(:write(write))
+  expect emulator_line("bank 3 63") == :event(:switch_bank(3, 63))
+  expect emulator_line("bank 0 none") == :event(:switch_bank(0, none))
+  expect emulator_line(" frame  120 ") == :end_frame(120)
+}
+
+test "an emulator's line that's malformed or out of range is refused" {
+  writes = ["write 0xFFFF 0102", "write 0x10000 01", "write -1 01", "write 0x2000 1", "write 8192"]
+  others = ["", "bank 4 0", "bank 0 64", "bank 0", "frame", "frame 0x", "frame 9223372036854775808"]
+  for line in writes { expect emulator_line(line) is none }
+  for line in others { expect emulator_line(line) is none }
+}
