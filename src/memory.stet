@@ -4,6 +4,10 @@ must not panic
 pub const address_count = 0x10000
 
 pub type Address = Int where 0 <= it < address_count
+pub type WordSize = Int where it == 1 or it == 2 or it == 4
+
+// Where a pointer and an offset lead. Addresses don't wrap around, so this may not be one.
+pub type Target = Int where -address_count < it < 2 * address_count
 
 // The byte that's visible at each address, or none where there's no valid memory. Banks don't
 // appear here, so to a watch a bank switch is just many bytes changing at once.
@@ -16,7 +20,15 @@ pub fn Snapshot.of(byte_at: pure fn(Address) -> u8?) -> Snapshot {
   Snapshot { bytes: List.filled_by(address_count, address => byte_at(address)) }
 }
 
-// A pointer and an offset may add up to any number. Addresses don't wrap around.
 pub fn Snapshot.get(self, address: Int) -> u8? {
   if 0 <= address < address_count { @bytes[address] } else { none }
+}
+
+// Reads a little-endian number, unless any of its bytes is outside valid memory.
+pub fn Snapshot.word(self, address: Int, size: WordSize) -> u32? {
+  first = u32(try @get(address))
+  if size == 1 { return first }
+  low_half = first + 0x100 * u32(try @get(address + 1))
+  if size == 2 { return low_half }
+  low_half + 0x1_0000 * u32(try @get(address + 2)) + 0x100_0000 * u32(try @get(address + 3))
 }

@@ -3,7 +3,8 @@ must not panic
 
 import codec
 import ./machine { Bank, Event, Window, Write }
-import ./memory { Address, address_count }
+import ./memory { Address, WordSize, address_count }
+import ./shape { Bit, ItemCount, Shape }
 
 pub type EmulatorLine = event(Event) | end_frame(number: Int)
 
@@ -27,6 +28,39 @@ fn bank_switch(window_text: Str, bank_text: Str) -> Event? {
   window = try Window.of(try number(window_text))
   if bank_text == "none" { return :switch_bank(window, none) }
   :switch_bank(window, try Bank.of(try number(bank_text)))
+}
+
+// A shape such as `u16`, `i8[20]`, `u8:7` or `u16:4-9[3]`.
+pub fn shape(text: Str) -> Shape? {
+  (item, length) = text.cut('[')
+  (word, bits) = item.cut(':')
+  word_size = try size_of_word(word)
+  (low_bit, high_bit) = if bits is some(range) {
+    try bit_range(range)
+  } else {
+    (0, 8 * word_size - 1)
+  }
+
+  count = if length is some(rest) {
+    try ItemCount.of(try number(try rest.strip_suffix("]")))
+  } else {
+    1
+  }
+
+  if not (low_bit <= high_bit < 8 * word_size) or count * word_size > address_count { return none }
+  Shape { word_size, is_signed: word.starts_with("i"), low_bit, high_bit, count }
+}
+
+table size_of_word(name: Str) -> WordSize? {
+  "u8" or "i8"   => 1
+  "u16" or "i16" => 2
+  "u32" or "i32" => 4
+  else           => none
+}
+
+fn bit_range(text: Str) -> (Bit, Bit)? {
+  (low, high) = text.cut('-')
+  (try Bit.of(try number(low)), try Bit.of(try number(high else low)))
 }
 
 // A number without a sign, in decimal or after 0x in hexadecimal.

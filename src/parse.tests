@@ -12,3 +12,8 @@ test "an emulator's line that's malformed or out of range is refused" {
   for line in writes { expect emulator_line(line) is none }
   for line in others { expect emulator_line(line) is none }
 }
+
+test "a shape that's malformed or out of range is refused" {
+  for text in ["", "u24", "U8", "u8:", "u8:8", "u16:5-4", "u32:0-32"] { expect shape(text) is none }
+  for text in ["u8[]", "u8[0]", "u8[2", "u8[2]:1", "u16[32769]"] { expect shape(text) is none }
+}

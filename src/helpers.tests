@@ -1,0 +1,14 @@
+import ./machine { Machine }
+import ./memory { Snapshot }
+import ./parse
+
+// The memory after an emulator has sent these lines, starting from power-on.
+pub fn memory_after(lines: [Str]) -> Snapshot {
+  var machine = Machine()
+  for line in lines {
+    some(:event(event)) = parse.emulator_line(line) else panic("not an event")
+    machine.apply(event)
+  }
+
+  machine.snapshot()
+}

@@ -1,0 +1,50 @@
+// How the bytes at the end of a chain become numbers.
+must not panic
+
+import ./memory { Snapshot, Target, WordSize, address_count }
+
+pub type ItemCount = Int where 1 <= it <= address_count
+type ItemIndex = Int where 0 <= it < address_count
+pub type Bit = Int where 0 <= it < 32
+
+// A row of little-endian words, and the bits to take from each. A plain value is a row of one, with
+// all of its bits.
+pub data Shape {
+  word_size: WordSize,
+  is_signed: Bool = false,
+  low_bit: Bit,
+  high_bit: Bit,
+  count: ItemCount = 1,
+} where low_bit <= high_bit < 8 * word_size, count * word_size <= address_count
+
+pub fn Shape.byte_count(self) -> Int { @count * @word_size }
+
+// Returns none unless every item is in valid memory.
+pub fn Shape.read(self, memory: Snapshot, start: Target) -> List<Int>? {
+  claim @describes(memory, start, result)
+
+  var items = List<Int>()
+  for index in 0..@count {
+    invariant items.size == index
+    invariant every done in 0..index { @item(memory, start, done) == items[done] }
+
+    items.push(try @item(memory, start, index))
+  }
+
+  items
+}
+
+pub spec fn Shape.describes(self, memory: Snapshot, start: Target, found: List<Int>?) -> Bool {
+  items = found else return any index in 0..@count { @item(memory, start, index) is none }
+  items.size == @count and every index in 0..@count { @item(memory, start, index) == items[index] }
+}
+
+fn Shape.item(self, memory: Snapshot, start: Target, index: ItemIndex) -> Int? {
+  @field(try memory.word(start + index * @word_size, @word_size))
+}
+
+fn Shape.field(self, word: u32) -> Int {
+  limit = 1 << (@high_bit - @low_bit + 1)
+  bits = (Int(word) >> @low_bit) & (limit - 1)
+  if @is_signed and bits >= limit / 2 { bits - limit } else { bits }
+}
