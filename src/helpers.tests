@@ -1,6 +1,7 @@
 import ./machine { Machine }
 import ./memory { Snapshot }
 import ./parse
+import ./query { Query }
 
 // The memory after an emulator has sent these lines, starting from power-on.
 pub fn memory_after(lines: [Str]) -> Snapshot {
@@ -11,4 +12,11 @@ pub fn memory_after(lines: [Str]) -> Snapshot {
   }
 
   machine.snapshot()
+}
+
+pub fn query_of(shape: Str, chain: Str) -> Query {
+  Query {
+    chain: parse.chain(chain) else panic("not a chain"),
+    shape: parse.shape(shape) else panic("not a shape"),
+  }
 }

@@ -9,6 +9,9 @@ pub type WordSize = Int where it == 1 or it == 2 or it == 4
 // Where a pointer and an offset lead. Addresses don't wrap around, so this may not be one.
 pub type Target = Int where -address_count < it < 2 * address_count
 
+// A run of bytes, which needn't be in valid memory.
+pub data Span { start: Target, size: Int } where 1 <= size <= address_count
+
 // The byte that's visible at each address, or none where there's no valid memory. Banks don't
 // appear here, so to a watch a bank switch is just many bytes changing at once.
 pub type Snapshot { bytes: List<u8?> } where bytes.size == address_count

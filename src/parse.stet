@@ -4,6 +4,7 @@ must not panic
 import codec
 import ./machine { Bank, Event, Window, Write }
 import ./memory { Address, WordSize, address_count }
+import ./query { Chain, Offset, max_hops }
 import ./shape { Bit, ItemCount, Shape }
 
 pub type EmulatorLine = event(Event) | end_frame(number: Int)
@@ -28,6 +29,23 @@ fn bank_switch(window_text: Str, bank_text: Str) -> Event? {
   window = try Window.of(try number(window_text))
   if bank_text == "none" { return :switch_bank(window, none) }
   :switch_bank(window, try Bank.of(try number(bank_text)))
+}
+
+// An address such as `0x2000` or `[[0x2000]+8]-2`, where brackets read a pointer.
+pub fn chain(text: Str) -> Chain? {
+  hops = text.skip(0, "[")
+  parts = (try text.slice(hops, text.size)).split(']').list()
+  base = try parts.first()
+  var offsets = List<Offset>()
+  for step in parts[1..] { offsets.push(try offset(step)) }
+  if offsets.size != hops or hops > max_hops { return none }
+  Chain { base: try Address.of(try number(base)), offsets }
+}
+
+fn offset(text: Str) -> Offset? {
+  if text.is_empty() { return 0 }
+  if text.strip_prefix("-") is some(distance) { return Offset.of(-(try number(distance))) }
+  Offset.of(try number(try text.strip_prefix("+")))
 }
 
 // A shape such as `u16`, `i8[20]`, `u8:7` or `u16:4-9[3]`.

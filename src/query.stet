@@ -1,0 +1,84 @@
+// What a tool asks to watch: a chain of pointers, and the shape of what's at its end.
+must not panic
+
+import ./memory { Address, Snapshot, Span, Target, address_count }
+import ./shape { Shape }
+
+const pointer_size = 2
+const null = 0
+pub const max_hops = 16
+
+pub type Offset = Int where -address_count < it < address_count
+
+// A walk begins at `base`. For each offset, it reads the pointer where it is, and adds the offset.
+pub data Chain { base: Address, offsets: List<Offset> } where offsets.size <= max_hops
+
+pub data Query { chain: Chain, shape: Shape }
+
+pub type Reading = value(List<Int>) | broken
+
+// What a walk found, and the bytes that this depends on. Those include the invalid ones that a
+// broken chain stopped at, since a bank switch may make them valid.
+pub data Walk { reading: Reading, spans: List<Span> }
+
+pub fn Query.walk(self, memory: Snapshot) -> Walk {
+  claim @is_fresh(memory, result.reading)
+  claim @depends_only_on(memory, result.spans)
+
+  var target: Target = @chain.base, spans = List<Span>()
+  for hop, offset in @chain.offsets {
+    invariant @chain.target_after(memory, hop) == target
+    invariant spans.size == hop and every done in 0..hop { @is_noted(memory, spans, done) }
+
+    spans.push(Span { start: target, size: pointer_size })
+    target = follow(memory, target, offset) else {
+      proof stays_broken(@chain, memory, hop + 1, @chain.offsets.size)
+      return Walk { reading: :broken, spans }
+    }
+  }
+
+  spans.push(Span { start: target, size: @shape.byte_count() })
+  items = @shape.read(memory, target) else return Walk { reading: :broken, spans }
+  Walk { reading: :value(items), spans }
+}
+
+fn follow(memory: Snapshot, at: Target, offset: Offset) -> Target? {
+  pointer = try memory.word(at, pointer_size)
+
+  // A large offset could carry a null pointer into valid memory.
+  if pointer == null { none } else { Int(pointer) + offset }
+}
+
+// Says what a fresh walk of the query finds. The claims of the other modules all rest on this.
+pub spec fn Query.is_fresh(self, memory: Snapshot, reading: Reading) -> Bool {
+  end = @chain.target_after(memory, @chain.offsets.size) else return reading is :broken
+  match reading {
+    :value(items) => @shape.describes(memory, end, items)
+    :broken => @shape.describes(memory, end, none)
+  }
+}
+
+spec fn Chain.target_after(self, memory: Snapshot, hops: Int) -> Target? {
+  if hops <= 0 { return @base }
+  follow(memory, try @target_after(memory, hops - 1), try @offsets.get(hops - 1))
+}
+
+// Every place that a walk reaches has its span.
+pub spec fn Query.depends_only_on(self, memory: Snapshot, spans: [Span]) -> Bool {
+  every hop in 0..=@chain.offsets.size { @is_noted(memory, spans, hop) }
+}
+
+spec fn Query.is_noted(self, memory: Snapshot, spans: [Span], hop: Int) -> Bool {
+  start = @chain.target_after(memory, hop) else return true
+  span = spans.get(hop) else return false
+  size = if hop < @chain.offsets.size { pointer_size } else { @shape.byte_count() }
+  span.start == start and span.size == size
+}
+
+proof fn stays_broken(chain: Chain, memory: Snapshot, first: Int, last: Int) {
+  require chain.target_after(memory, first) is none
+  claim every hop in first..=last { chain.target_after(memory, hop) is none }
+  decreases last - first
+
+  if first < last { stays_broken(chain, memory, first + 1, last) }
+}
