@@ -12,6 +12,8 @@ pub type Target = Int where -address_count < it < 2 * address_count
 // A run of bytes, which needn't be in valid memory.
 pub data Span { start: Target, size: Int } where 1 <= size <= address_count
 
+pub fn Span.end(self) -> Int { @start + @size }
+
 // The byte that's visible at each address, or none where there's no valid memory. Banks don't
 // appear here, so to a watch a bank switch is just many bytes changing at once.
 pub type Snapshot { bytes: List<u8?> } where bytes.size == address_count
@@ -34,4 +36,20 @@ pub fn Snapshot.word(self, address: Int, size: WordSize) -> u32? {
   low_half = first + 0x100 * u32(try @get(address + 1))
   if size == 2 { return low_half }
   low_half + 0x1_0000 * u32(try @get(address + 2)) + 0x100_0000 * u32(try @get(address + 3))
+}
+
+pub fn Snapshot.differs(self, other: Snapshot, span: Span) -> Bool {
+  claim result == not @agrees(other, span)
+
+  for address in span.start..span.end() {
+    invariant every done in span.start..address { @get(done) == other.get(done) }
+
+    if @get(address) != other.get(address) { return true }
+  }
+
+  false
+}
+
+pub spec fn Snapshot.agrees(self, other: Snapshot, span: Span) -> Bool {
+  every address in span.start..span.end() { @get(address) == other.get(address) }
 }

@@ -82,3 +82,27 @@ proof fn stays_broken(chain: Chain, memory: Snapshot, first: Int, last: Int) {
 
   if first < last { stays_broken(chain, memory, first + 1, last) }
 }
+
+// If none of a walk's bytes has changed, there's no need to walk again.
+pub proof fn walk_still_holds(query: Query, walk: Walk, before: Snapshot, after: Snapshot) {
+  require query.is_fresh(before, walk.reading), query.depends_only_on(before, walk.spans)
+  require every span in walk.spans { before.agrees(after, span) }
+  claim query.is_fresh(after, walk.reading)
+  claim query.depends_only_on(after, walk.spans)
+
+  same_route(query, walk.spans, before, after, query.chain.offsets.size)
+  prove query.is_noted(before, walk.spans, query.chain.offsets.size)
+}
+
+proof fn same_route(query: Query, spans: [Span], before: Snapshot, after: Snapshot, hops: Int) {
+  require 0 <= hops <= query.chain.offsets.size, query.depends_only_on(before, spans)
+  require every span in spans { before.agrees(after, span) }
+  claim every hop in 0..=hops {
+    query.chain.target_after(before, hop) == query.chain.target_after(after, hop)
+  }
+
+  if hops > 0 {
+    same_route(query, spans, before, after, hops - 1)
+    prove query.is_noted(before, spans, hops - 1)
+  }
+}
