@@ -9,23 +9,33 @@ pub type Readers { by_page: Map<Int, Set<Text>> = Map() }
 pub fn Readers.new() -> Readers { Readers {} }
 
 pub fn Readers.add(edit self, name: Str, spans: [Span]) {
-  claim @covers(name, spans)
-  claim @keeps_others(old self, name)
+  claim every page: Int, other: Text {
+    @has(page, other) == ((old self).has(page, other) or (other == name and reaches(spans, page)))
+  }
 
   pages = pages_of(spans)
   for at, page in pages {
-    invariant every done in pages[..at] { @has(done, name) }
-    invariant @keeps_others(old self, name)
+    invariant every any_page: Int, other: Text {
+      @has(any_page, other)
+        == ((old self).has(any_page, other) or (other == name and pages[..at].has(any_page)))
+    }
 
     @by_page.get_or_insert(page, Set()).add(name)
   }
 }
 
 pub fn Readers.remove(edit self, name: Str, spans: [Span]) {
-  claim @keeps_others(old self, name)
+  claim every page: Int, other: Text {
+    @has(page, other)
+      == ((old self).has(page, other) and not (other == name and reaches(spans, page)))
+  }
 
-  for page in pages_of(spans) {
-    invariant @keeps_others(old self, name)
+  pages = pages_of(spans)
+  for at, page in pages {
+    invariant every any_page: Int, other: Text {
+      @has(any_page, other)
+        == ((old self).has(any_page, other) and not (other == name and pages[..at].has(any_page)))
+    }
 
     edit names = @by_page.get(page) else continue  // Two spans may share a page.
     names.swap_remove(name)
@@ -34,18 +44,14 @@ pub fn Readers.remove(edit self, name: Str, spans: [Span]) {
 }
 
 pub fn Readers.of_pages(self, pages: [Int]) -> Set<Text> {
-  claim every page in pages {
-    every name: Text {
-      if @has(page, name) { result.has(name) }
-    }
+  claim every name: Text {
+    result.has(name) == any page in pages { @has(page, name) }
   }
 
   var found = Set<Text>()
   for at, page in pages {
-    invariant every done in pages[..at] {
-      every name: Text {
-        if @has(done, name) { found.has(name) }
-      }
+    invariant every name: Text {
+      found.has(name) == any done in pages[..at] { @has(done, name) }
     }
 
     if @by_page.get(page) is some(names) { found.add_all(names) }
@@ -55,15 +61,11 @@ pub fn Readers.of_pages(self, pages: [Int]) -> Set<Text> {
 }
 
 fn pages_of(spans: [Span]) -> List<Int> {
-  claim every span in spans {
-    every address in span.start..span.end() { result.has(page_of(address)) }
-  }
+  claim every page: Int { result.has(page) == reaches(spans, page) }
 
   var pages = List<Int>()
   for at, span in spans {
-    invariant every done in spans[..at] {
-      every address in done.start..done.end() { pages.has(page_of(address)) }
-    }
+    invariant every page: Int { pages.has(page) == reaches(spans[..at], page) }
 
     pages.append(pages_under(span))
   }
@@ -72,11 +74,13 @@ fn pages_of(spans: [Span]) -> List<Int> {
 }
 
 fn pages_under(span: Span) -> List<Int> {
-  claim every address in span.start..span.end() { result.has(page_of(address)) }
+  claim every page: Int {
+    result.has(page) == (page_of(span.start) <= page <= page_of(span.end() - 1))
+  }
 
   var pages = List<Int>()
   for page in page_of(span.start)..page_of(span.end() - 1) + 1 {
-    invariant every done in page_of(span.start)..page { pages.has(done) }
+    invariant every done: Int { pages.has(done) == (page_of(span.start) <= done < page) }
 
     pages.push(page)
   }
@@ -88,14 +92,6 @@ pub spec fn Readers.has(self, page: Int, name: Str) -> Bool {
   @by_page.get(page) is some(names) and names.has(name)
 }
 
-pub spec fn Readers.covers(self, name: Str, spans: [Span]) -> Bool {
-  every span in spans {
-    every address in span.start..span.end() { @has(page_of(address), name) }
-  }
-}
-
-pub spec fn Readers.keeps_others(self, before: Readers, name: Str) -> Bool {
-  every page: Int, other: Text {
-    if other != name and before.has(page, other) { @has(page, other) }
-  }
+pub spec fn reaches(spans: [Span], page: Int) -> Bool {
+  any span in spans { page_of(span.start) <= page <= page_of(span.end() - 1) }
 }

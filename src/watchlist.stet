@@ -1,0 +1,160 @@
+// One tool's watches. A watch is only walked again when a byte that it depends on has changed.
+must not panic
+
+import ./diff { Diff }
+import ./memory { Snapshot, address_count }
+import ./query { Query, Reading, Walk, walk_still_holds }
+import ./readers { Readers, reaches }
+
+// These bound the work that one tool can add to a frame.
+const max_watches = 1024
+const max_watched_bytes = address_count
+
+pub type Refusal = name_taken | no_such_watch | too_many_watches | too_many_bytes
+
+// The new reading of each watch that a frame changed, by name.
+pub type Changes = Map<Text, Reading>
+
+// The walk's reading is the last one that was reported.
+pub data Watch { query: Query, walk: Walk }
+
+pub type Watchlist { pub readonly watches: Map<Text, Watch>, readers: Readers }
+  // The index lists a watch under exactly the pages that it depends on.
+  claim every page: Int, name: Text {
+    @readers.has(page, name)
+      == (@watches.get(name) is some(watch) and reaches(watch.walk.spans, page))
+  }
+  claim @watches.size <= max_watches
+
+pub fn Watchlist.new() -> Watchlist { Watchlist { watches: Map(), readers: Readers() } }
+
+// Returns the new watch's first reading.
+pub fn Watchlist.add(edit self, name: Str, take query: Query, memory: Snapshot) -> Reading
+    fails Refusal {
+  claim if (old self).is_current(memory) { @is_current(memory) }
+  claim if succeeds { query.is_fresh(memory, result) }
+  claim if succeeds {
+    @watches.get(name) is some(watch) and watch.query == query and watch.walk.reading == result
+  }
+
+  claim every other: Text {
+    other == name or @watches.get(other) == (old @watches).get(other)
+  }
+
+  claim if fails { identical(self, old self) }
+
+  if @refusal(name, query) is some(refusal) { fail refusal }
+  walk = query.walk(memory)
+  @readers.add(name, walk.spans)
+  @watches[name] = Watch { query, walk }
+  walk.reading
+}
+
+fn Watchlist.refusal(self, name: Str, query: Query) -> Refusal? {
+  if @watches.has(name) { return :name_taken }
+  if @watches.size >= max_watches { return :too_many_watches }
+  var bytes = query.shape.byte_count()
+  for _, watch in @watches {
+    bytes += watch.query.shape.byte_count()
+    if bytes > max_watched_bytes { return :too_many_bytes }
+  }
+
+  none
+}
+
+pub fn Watchlist.remove(edit self, name: Str) fails Refusal {
+  claim not @watches.has(name)
+  claim every other: Text {
+    other == name or @watches.get(other) == (old @watches).get(other)
+  }
+
+  watch = @watches.swap_remove(name) else fail Refusal.no_such_watch
+  @readers.remove(name, watch.walk.spans)
+}
+
+// Brings every watch from the end of one frame to the end of the next.
+pub fn Watchlist.advance(edit self, diff: Diff) -> Changes {
+  proved require @is_current(diff.before)
+  claim @is_current(diff.after)
+  claim @differs_by(old self, result)
+
+  var changes = Changes()
+  suspects = @readers.of_pages(diff.changed_pages)
+  prove every name, watch in @watches { suspects.has(name) or watch.is_current(diff.after) } by {
+    if not suspects.has(name) { unreached_watch_holds(watch, diff) }
+  }
+
+  for name in suspects {
+    invariant @differs_by(old self, changes)
+    invariant every other: Text {
+      if _rest.has(other) {
+        @watches.has(other) and @watches.get(other) == (old @watches).get(other)
+      }
+    }
+
+    invariant every other, watch in @watches { _rest.has(other) or watch.is_current(diff.after) }
+
+    if @rewire(name, diff) is some(reading) { changes[name] = reading }
+  }
+
+  changes
+}
+
+// Walks a watch again if the diff touches it. Returns its reading if that has changed.
+fn Watchlist.rewire(edit self, name: Str, diff: Diff) -> Reading? {
+  proved require @watches.has(name) and @watches[name].is_current(diff.before)
+  claim @watches.has(name) and @watches[name].is_current(diff.after)
+  claim is_change((old @watches).get(name), @watches.get(name), result)
+  claim every other: Text {
+    other == name or @watches.get(other) == (old @watches).get(other)
+  }
+
+  edit watch = @watches[name]
+  if not diff.touches(watch.walk.spans) {
+    proof walk_still_holds(watch.query, watch.walk, diff.before, diff.after)
+    return none
+  }
+
+  previous = replace(edit watch.walk, watch.query.walk(diff.after))
+  if watch.walk.spans != previous.spans {
+    @readers.remove(name, previous.spans)
+    @readers.add(name, watch.walk.spans)
+  }
+
+  if watch.walk.reading == previous.reading { none } else { watch.walk.reading }
+}
+
+// Every watch holds what a fresh walk would find, and knows all the bytes that this depends on.
+pub spec fn Watchlist.is_current(self, memory: Snapshot) -> Bool {
+  every _, watch in @watches { watch.is_current(memory) }
+}
+
+spec fn Watch.is_current(self, memory: Snapshot) -> Bool {
+  @query.is_fresh(memory, @walk.reading) and @query.depends_only_on(memory, @walk.spans)
+}
+
+// The watches are the same ones as before, and `changes` has exactly the readings that differ.
+pub spec fn Watchlist.differs_by(self, before: Watchlist, changes: Changes) -> Bool {
+  every name: Text {
+    is_change(before.watches.get(name), @watches.get(name), changes.get(name))
+  }
+}
+
+spec fn is_change(before: Watch?, after: Watch?, change: Reading?) -> Bool {
+  was = before else return after is none and change is none
+  now = after else return false
+  now.query == was.query
+    and if now.walk.reading == was.walk.reading {
+      change is none
+    } else {
+      change == now.walk.reading
+    }
+}
+
+proof fn unreached_watch_holds(watch: Watch, diff: Diff) {
+  require watch.is_current(diff.before)
+  require every page in diff.changed_pages { not reaches(watch.walk.spans, page) }
+  claim watch.is_current(diff.after)
+
+  walk_still_holds(watch.query, watch.walk, diff.before, diff.after)
+}

@@ -1,0 +1,68 @@
+import ./helpers { memory_after, query_of }
+
+// A watchlist, and everything that the emulator has sent so far.
+type Game { watchlist: Watchlist = Watchlist(), lines: List<Text> }
+
+fn Game.memory(self) -> Snapshot { memory_after(@lines.map(line => line[..])) }
+
+fn Game.watch(edit self, name: Str, shape: Str, chain: Str) -> Reading {
+  @watchlist.add(name, query_of(shape, chain), @memory())
+}
+
+fn Game.frame(edit self, lines: [Str]) -> List<(Text, Reading)> {
+  before = @memory()
+  for line in lines { @lines.push(line) }
+  @watchlist.advance(Diff(before, @memory())).into_list()
+}
+
+test "a watch follows its object, and forgets where that used to be" {
+  var game = Game { lines: ["write 0x2000 0030", "write 0x3004 64"] }
+  expect game.watch("hp", "u8", "[0x2000]+4") == :value([100])
+  expect game.frame(["write 0x2000 0040", "write 0x4004 64"]).is_empty()
+  expect game.watchlist.readers.of_pages([0x30]).is_empty()
+  expect game.frame(["write 0x3004 01"]).is_empty()
+  expect game.frame(["write 0x4004 63"]) == [("hp", :value([99]))]
+}
+
+test "a chain is broken once, however it goes on breaking, and recovers even to its old value" {
+  var game = Game { lines: ["write 0x2000 0030"] }
+  expect game.watch("hp", "u8", "[0x2000]") == :value([0])
+  expect game.frame(["write 0x2000 0000"]) == [("hp", :broken)]
+  expect game.frame(["write 0x2000 0010"]).is_empty()
+  expect game.frame(["write 0x2000 00A0"]).is_empty()
+  expect game.frame(["bank 1 7"]) == [("hp", :value([0]))]
+}
+
+test "a bit field ignores the other bits of its byte" {
+  var game = Game { lines: [] }
+  expect game.watch("has_key", "u8:2", "0x2000") == :value([0])
+  expect game.frame(["write 0x2000 FB"]).is_empty()
+  expect game.frame(["write 0x2000 04"]) == [("has_key", :value([1]))]
+}
+
+test "a name can be used again once its watch is removed" {
+  var game = Game { lines: [] }
+  _ = game.watch("hp", "u8", "0x2000")
+  expect game.watch("hp", "u8", "0x3000") fails :name_taken
+  game.watchlist.remove("hp")
+  expect game.watchlist.remove("hp") fails :no_such_watch
+  expect game.frame(["write 0x2000 01"]).is_empty()
+  expect game.watch("hp", "u8", "0x3000") == :value([0])
+}
+
+test "a tool may have 1,024 watches" {
+  memory = memory_after([])
+  var watchlist = Watchlist()
+  for number in 0..1024 {
+    _ = watchlist.add("w{number}", query_of("u8", "0x2000"), memory)
+  }
+
+  expect watchlist.add("more", query_of("u8", "0x2000"), memory) fails :too_many_watches
+}
+
+test "a tool's watches may read 64 KiB in all" {
+  var game = Game { lines: [] }
+  _ = game.watch("most", "u8[65535]", "0")
+  expect game.watch("two", "u16", "0x2000") fails :too_many_bytes
+  expect game.watch("one", "u8", "0x2000") == :value([0])
+}
