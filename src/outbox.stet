@@ -1,0 +1,62 @@
+// The messages that a tool has yet to be sent. Adding one never waits for the tool.
+must not panic
+
+import ./message { Message }
+import ./query { Reading }
+
+// An outbox's load is roughly the bytes of memory that it holds. The limit is a dozen of the
+// largest frames, or about a minute of a game that changes 15 values in every frame.
+const max_load = 8 << 20
+const line_load = 128
+const number_load = 8
+
+pub type Outbox {
+  pub readonly messages: List<Message> = [],
+  // Once a message hasn't fit, no later one is kept, so a tool never reads past a gap.
+  pub readonly has_overflowed: Bool = false,
+  load: Load = 0,
+}
+
+type Load = Int where 0 <= it <= max_load
+
+pub fn Outbox.new() -> Outbox { Outbox {} }
+
+pub fn Outbox.is_empty(self) -> Bool { @messages.is_empty() and not @has_overflowed }
+
+pub fn Outbox.push(edit self, take message: Message) {
+  claim @follows(old self, message)
+
+  if not @has_overflowed and load_after(@load, message) is some(load) {
+    @load = load
+    @messages.push(message)
+  } else {
+    @has_overflowed = true
+  }
+}
+
+// This is `before` with the message at its end, unless it says that it has overflowed.
+pub spec fn Outbox.follows(self, before: Outbox, message: Message) -> Bool {
+  if @has_overflowed {
+    identical(@messages, before.messages)
+  } else {
+    not before.has_overflowed and identical(@messages, before.messages + [message])
+  }
+}
+
+// Returns none if the message doesn't fit.
+fn load_after(start: Load, message: Message) -> Load? {
+  var load = try Load.of(start + line_load)
+  match message {
+    :frame(_, changes) => {
+      for _, reading in changes { load = try Load.of(load + line_load + numbers_load(reading)) }
+    }
+    :watching(_, reading) => load = try Load.of(load + numbers_load(reading))
+    :online | :offline | :removed(_) | :refused(_, _) => {}
+  }
+
+  load
+}
+
+fn numbers_load(reading: Reading) -> Int {
+  if reading is :value(items) { number_load * items.size } else { 0 }
+}
