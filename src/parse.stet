@@ -4,10 +4,14 @@ must not panic
 import codec
 import ./machine { Bank, Event, Window, Write }
 import ./memory { Address, WordSize, address_count }
-import ./query { Chain, Offset, max_hops }
+import ./query { Chain, Offset, Query, max_hops }
 import ./shape { Bit, ItemCount, Shape }
+import ./tool { Request }
+
+const max_name_size = 64
 
 pub type EmulatorLine = event(Event) | end_frame(number: Int)
+pub type BadRequest = bad_command | bad_name | bad_shape | bad_address
 
 pub fn emulator_line(line: Str) -> EmulatorLine? {
   match line.words().list() {
@@ -29,6 +33,28 @@ fn bank_switch(window_text: Str, bank_text: Str) -> Event? {
   window = try Window.of(try number(window_text))
   if bank_text == "none" { return :switch_bank(window, none) }
   :switch_bank(window, try Bank.of(try number(bank_text)))
+}
+
+pub fn request(line: Str) -> Request fails BadRequest {
+  match line.words().list() {
+    ["watch", name_text, shape_text, address] => {
+      name = watch_name(name_text)
+      query = Query {
+        shape: shape(shape_text) else fail BadRequest.bad_shape,
+        chain: chain(address) else fail BadRequest.bad_address,
+      }
+
+      :watch(name, query)
+    }
+    ["unwatch", name_text] => :unwatch(watch_name(name_text))
+    else => fail BadRequest.bad_command
+  }
+}
+
+fn watch_name(text: Str) -> Text fails BadRequest {
+  is_plain = text.bytes.all(byte => byte is 'a'..='z' | 'A'..='Z' | '0'..='9' | '_' | '.' | '-')
+  if not is_plain or text.size > max_name_size { fail BadRequest.bad_name }
+  text
 }
 
 // An address such as `0x2000` or `[[0x2000]+8]-2`, where brackets read a pointer.

@@ -2,28 +2,44 @@
 import net
 import tasks
 import server/listener { Connection }
-import ./hub { Hub }
+import ./hub { Hub, ToolId }
 import ./machine { bank_size }
 import ./parse
 
 const max_line_size = 2 * bank_size + 64  // enough to write a whole bank, in hexadecimal
+const outboxes_changed = tasks.Notify.new()
 
 pub const options: listener.Options = listener.Options {
   shutdown_timeout: 4s,
   read_timeout: 60s,
   files_per_connection: 0,
-  limits: tasks.Limits { cpu: :per_slice(10s), memory: 1 << 20 },
+  memory_per_connection: 128 << 10,
+  limits: tasks.Limits { cpu: :per_slice(10s), memory: 32 << 20 },  // room for a full outbox
 }
 
-pub shared port SharedHub = Hub { attach_emulator, detach_emulator, apply, end_frame }
+pub shared port SharedHub = Hub {
+  attach_emulator,
+  detach_emulator,
+  apply,
+  end_frame,
+  add_tool,
+  remove_tool,
+  answer,
+  has_output,
+  take_outbox,
+}
 
 // However the emulator's connection ends, this is dropped, and that makes way for the next one.
-unique type Attachment {} cleanup SharedHub.detach_emulator()
+unique type Attachment {} cleanup detach_emulator()
+
+// In the same way, a tool's watches end with its connection.
+unique type Subscription { id: ToolId } cleanup SharedHub.remove_tool(id)
 
 pub fn handle_connection(edit connection: Connection) {
   connection.mark_idle()
   match connection.read_line(max_line_size).utf8_lossy().trim() {
     "publish" => serve_emulator(edit connection)
+    "subscribe" => serve_tool(edit connection)
     else => connection.send("error bad_command\n")
   }
 }
@@ -31,16 +47,54 @@ pub fn handle_connection(edit connection: Connection) {
 fn serve_emulator(edit connection: Connection) {
   if not SharedHub.attach_emulator() { return connection.send("error busy\n") }
   _attachment = Attachment {}
+  outboxes_changed.wake_all()
   connection.idle_timeout = forever  // The game may be paused.
   connection.send("ok\n")
   loop {
     connection.mark_idle()
     match parse.emulator_line(connection.read_line(max_line_size).utf8_lossy()) {
       some(:event(event)) => SharedHub.apply(event)
-      some(:end_frame(_)) => SharedHub.end_frame()
+      some(:end_frame(number)) => end_frame(number)
       // If the line were skipped, the hub's memory could differ from the game's from then on.
       none => return connection.send("error bad_command\n")
     }
+  }
+}
+
+fn end_frame(number: Int) {
+  SharedHub.end_frame(number)
+  outboxes_changed.wake_all()
+
+  // Without a turn for the tools, a burst of frames could overflow even a fast reader's outbox.
+  _ = tasks.yield_now()
+}
+
+fn detach_emulator() {
+  SharedHub.detach_emulator()
+  outboxes_changed.wake_all()
+}
+
+fn serve_tool(edit connection: Connection) {
+  id = SharedHub.add_tool() else return connection.send("error full\n")
+  _subscription = Subscription { id }
+  connection.idle_timeout = forever  // A tool may only listen.
+  loop {
+    outbox = SharedHub.take_outbox(id)
+    for message in outbox.messages { connection.send(message.lines()) }
+    if outbox.has_overflowed { return connection.send("error too_slow\n") }
+
+    connection.mark_idle()
+    line = connection.read_line_or(max_line_size, outboxes_changed, () => SharedHub.has_output(id))
+      else continue
+    request = parse.request(line.utf8_lossy()) catch mistake {
+      connection.send("error {mistake.name}\n")
+
+      // If it isn't even a command, the client may be speaking some other protocol.
+      if mistake is :bad_command { return }
+      continue
+    }
+
+    SharedHub.answer(id, request)
   }
 }
 

@@ -1,0 +1,66 @@
+// A subscriber: what it watches, and what it's told.
+must not panic
+
+import ./diff { Diff }
+import ./memory { Snapshot }
+import ./message { Message }
+import ./outbox { Outbox }
+import ./query { Query, Reading }
+import ./watchlist { Changes, Watchlist }
+
+pub type Request = watch(name: Text, query: Query) | unwatch(name: Text)
+
+// Only this module can add to the outbox, so `watch` and `end_frame` are the two sources of
+// readings.
+pub type Tool { pub readonly watchlist: Watchlist, pub readonly outbox: Outbox }
+
+pub fn Tool.new() -> Tool { Tool { watchlist: Watchlist(), outbox: Outbox() } }
+
+pub fn Tool.tell_status(edit self, is_online: Bool) {
+  @outbox.push(if is_online { :online } else { :offline })
+}
+
+pub fn Tool.take_outbox(edit self) -> Outbox { replace(edit @outbox, Outbox()) }
+
+pub fn Tool.answer(edit self, request: Request, memory: Snapshot) {
+  claim if (old @watchlist).is_current(memory) { @watchlist.is_current(memory) }
+
+  match request {
+    :watch(name, query) => @outbox.push(@watch(name, query, memory))
+    :unwatch(name) => @outbox.push(@unwatch(name))
+  }
+}
+
+fn Tool.watch(edit self, name: Str, query: Query, memory: Snapshot) -> Message {
+  claim result is :refused(_, _)
+    or (result is :watching(named, reading) and named == name and query.is_fresh(memory, reading))
+
+  reading = @watchlist.add(name, query, memory) catch reason { return :refused(name, reason) }
+  :watching(name, reading)
+}
+
+fn Tool.unwatch(edit self, name: Str) -> Message {
+  @watchlist.remove(name) catch reason { return :refused(name, reason) }
+  :removed(name)
+}
+
+pub fn Tool.end_frame(edit self, number: Int, diff: Diff) {
+  proved require @watchlist.is_current(diff.before)
+  claim @watchlist.is_current(diff.after)
+  claim @was_told_of_frame(old self, number)
+
+  changes = @watchlist.advance(diff)
+  if not changes.is_empty() { @outbox.push(:frame(number, changes)) }
+}
+
+// The outbox has gained exactly the readings that changed, in one message, or nothing if none did.
+pub spec fn Tool.was_told_of_frame(self, before: Tool, number: Int) -> Bool {
+  any changes: Changes {
+    @watchlist.differs_by(before.watchlist, changes)
+      and if changes.is_empty() {
+        identical(@outbox, before.outbox)
+      } else {
+        @outbox.follows(before.outbox, :frame(number, changes))
+      }
+  }
+}
