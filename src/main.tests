@@ -1,6 +1,6 @@
 // These tests run the real main on a simulated network and clock.
 import tasks
-import server/scenarios { checkpoint, close, send_sigterm, wait, write_bytes }
+import server/scenarios { checkpoint, close, send_sigterm, wait, write_bytes, write_bytes_until }
 
 with scenarios
 
@@ -82,6 +82,94 @@ test "a refused request leaves a tool connected, but a line that's no command do
     expect send("tool", "watch {"m".repeat(65)} u8 0\n") == "error bad_name\n"
     expect send("tool", "watch mp u7 0\nwatch mp u8 [0\n") == "error bad_shape\nerror bad_address\n"
     expect send_last("tool", "write 0x2000 01\n") == "error bad_command\n"
+  })
+}
+
+test "nothing shows until its frame ends, even to a watch that's added meanwhile" {
+  with_server(() => {
+    expect send("game", "publish\nwrite 0x2000 01\nframe 1\nwrite 0x2000 02\n") == "ok\n"
+    expect send("tool", "subscribe\nwatch x u8 0x2000\n") == "online\nvalue x 1\n"
+    expect play("write 0x2000 01\nframe 2\nwrite 0x2000 03\n") == ""
+    expect play("write 0x2000 04\nframe 3") == ""
+    expect play("0\n") == "frame 30\nvalue x 4\nend\n"
+  })
+}
+
+test "a frame that the emulator never finishes is never shown, and watches outlive the emulator" {
+  with_server(() => {
+    expect send("game", "publish\nwrite 0x2000 01\nframe 9\nwrite 0x2000 02\nframe 1") == "ok\n"
+    expect send("tool", "subscribe\nwatch x u8 0x2000\n") == "online\nvalue x 1\n"
+    close("game")
+    expect receive("tool") == "offline\n"
+    expect send("game", "publish\n") == "ok\n"
+    expect send("tool", "watch y u8 0x2000\n") == "online\nvalue y 1\n"
+    expect play("frame 0\n") == "frame 0\nvalue x 0\nvalue y 0\nend\n"
+  })
+}
+
+test "a paused game and a silent tool stay connected" {
+  with_server(() => {
+    expect send("game", "publish\n") == "ok\n"
+    expect send("tool", "subscribe\nwatch x u8 0x2000\n") == "online\nbroken x\n"
+    wait(2h, jumps: 10)
+    expect play("frame 1\n") == "frame 1\nvalue x 0\nend\n"
+  })
+}
+
+test "each tool has names of its own" {
+  with_server(() => {
+    expect send("game", "publish\nwrite 0x2000 0102\nframe 1\n") == "ok\n"
+    expect send("tool", "subscribe\nwatch x u8 0x2000\n") == "online\nvalue x 1\n"
+    expect send("other", "subscribe\nwatch x u8 0x2001\n") == "online\nvalue x 2\n"
+    expect send("other", "unwatch x\nunwatch x\n") == "removed x\nerror no_such_watch x\n"
+    expect play("write 0x2000 0304\nframe 2\n") == "frame 2\nvalue x 3\nend\n"
+    expect receive("other") == ""
+  })
+}
+
+test "there's room for 64 tools, and one that leaves frees its place" {
+  with_server(() => {
+    for number in 0..64 { expect send("tool-{number}", "subscribe\n") == "offline\n" }
+    expect send_last("extra", "subscribe\n") == "error full\n"
+    close("tool-7")
+    wait(1s)
+    expect send("late", "subscribe\n") == "offline\n"
+  })
+}
+
+test "tools that join while frames arrive each see every frame after their first reading" {
+  with_server(() => {
+    expect send("game", "publish\nframe 0\n") == "ok\n"
+    heard = simulate(only: [], () => tasks.map_index(4, client => {
+      if client > 0 {
+        return send("tool-{client}", "subscribe\nwatch x u8 0x2000\n")
+      }
+
+      send("game", [1, 2, 3].map(n => "write 0x2000 0{n}\nframe {n}\nwrite 0x2000 FF\n").join(""))
+    }))
+
+    frames = [1, 2, 3].map(n => "frame {n}\nvalue x {n}\nend\n")
+    possible = List.filled_by(4, first => "online\nvalue x {first}\n{frames[first..].join("")}")
+    for client in 1..4 {
+      expect possible.has(heard[client] + receive("tool-{client}"))
+    }
+  })
+}
+
+test "a tool that stops reading holds nobody up, and is told where its frames stop" {
+  with_server(() => {
+    expect send("game", "publish\n") == "ok\n"
+    expect send("stalled", "subscribe\nwatch ram u8[0x6000] 0x2000\n") == "online\nbroken ram\n"
+    expect send("tool", "subscribe\nwatch x u8 0x2000\n") == "online\nbroken x\n"
+    expect play(List.filled_by(60, n => "write 0x2000 {n.hex(2)}\nframe {n}\n").join(""))
+      == List.filled_by(60, n => "frame {n}\nvalue x {n}\nend\n").join("")
+
+    reply = write_bytes_until("stalled", "", 10s, _ => false)
+    heard = reply.bytes().utf8_lossy()
+    zeros = " 0".repeat(0x5FFF)
+    frames = List.filled_by(heard.count("end\n"), n => "frame {n}\nvalue ram {n}{zeros}\nend\n")
+    expect heard == frames.join("") + "error too_slow\n"
+    expect frames.size >= 42 and reply.is_closed()  // An outbox holds 42 of these frames.
   })
 }
 
