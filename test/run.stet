@@ -1,0 +1,104 @@
+// Runs the built hub over real sockets, with the most that its limits allow.
+import exec
+import net
+import settings
+import tasks
+import server/listener { Connection }
+
+const tool_count = 64
+const watch_count = 1024
+const timeout = 60s
+
+fn main() {
+  program = Env.get("PROGRAM") else panic("PROGRAM isn't set")
+  port = settings.port("PORT") else panic("PORT isn't set")
+  command = exec.any_program(program, ["--port", "{port}"])
+  :started(server) = exec.start(command, exec.Start { output: :pipe, error: :inherit })
+    else panic("the hub didn't start")
+  if Exec.stream(server, :output)?.next() is none { panic("the hub didn't start") }
+
+  var game = connect(port, "publish", "ok")
+  burst_of_frames(game.socket, port)
+  fullest_hub(edit game.connection, port)
+
+  if exec.stop(server, :term, 10s) is not :exited(0) { panic("the hub didn't stop cleanly") }
+}
+
+// A tool that keeps reading gets every frame of a fast-forward, while one that doesn't is dropped.
+fn burst_of_frames(game: net.Conn, port: net.Port) {
+  frame_count = 5000
+  var reader = connect(port, "subscribe", "online"), stalled = connect(port, "subscribe", "online")
+  reader.connection.send("watch timer u8 0x2000\n")
+  hear(edit reader.connection, ["broken timer"])
+  stalled.connection.send("watch ram u8[0x6000] 0x2000\n")
+  hear(edit stalled.connection, ["broken ram"])
+
+  started = Clock.monotonic()
+  frames = List.filled_by(frame_count, n => "write 0x2000 {(n % 256).hex(2)}\nframe {n}\n").join("")
+  _ = tasks.all(
+    () => {
+      for n in 0..frame_count {
+        hear(edit reader.connection, ["frame {n}", "value timer {n % 256}", "end"])
+      }
+    },
+    () => game.add(frames.bytes),
+  )
+  Console.print("{frame_count} small frames took {Clock.monotonic() - started}")
+  while stalled.connection.read_line(1 << 20) != "error too_slow" {}
+}
+
+// Every tool has all the watches and bytes that it may, with the longest names and chains. Each
+// frame rewrites all of the banks, and moves every pointer of every chain.
+fn fullest_hub(edit game: Connection, port: net.Port) {
+  names = List.filled_by(watch_count, number => number.zero_pad(64))
+  chain = "{"[".repeat(16)}0x3000{"]".repeat(16)}+2"
+  var tools = List.filled_by(tool_count, _ => connect(port, "subscribe", "online"))
+  for edit tool in tools {
+    tool.connection.send(names.map(name => "watch {name} u8[64] {chain}\n").join(""))
+    for name in names { hear(edit tool.connection, ["broken {name}"]) }
+  }
+
+  for frame in 100..103 {
+    started = Clock.monotonic()
+    filling = frame.hex(2).repeat(0x2000)
+    window = frame % 2
+    start = 0x8000 + window * 0x2000
+    for bank in 0..64 { game.send("bank {window} {bank}\nwrite {start} {filling}\n") }
+
+    // Each node of the list lies across two pages, which gives the index the most to do.
+    var node = 0x3000
+    for hop in 0..16 {
+      next = start + 0xFF + hop * 0x200
+      game.send("write {node} {(next % 256).hex(2)}{(next / 256).hex(2)}\n")
+      node = next
+    }
+
+    game.send("frame {frame}\n")
+    items = " {frame}".repeat(64)
+    for edit tool in tools {
+      hear(edit tool.connection, ["frame {frame}"])
+      for name in names { hear(edit tool.connection, ["value {name}{items}"]) }
+      hear(edit tool.connection, ["end"])
+    }
+
+    Console.print("the largest frame took {Clock.monotonic() - started}")
+  }
+}
+
+// The connection only borrows its socket, which closes when it's dropped.
+type Client { socket: net.Conn, connection: Connection }
+
+fn connect(port: net.Port, greeting: Str, reply: Str) -> Client {
+  socket = net.connect("127.0.0.1", port)
+  var connection = listener.wrap_outgoing(socket.id(), timeout)
+  connection.send("{greeting}\n")
+  hear(edit connection, [reply])
+  Client { socket, connection }
+}
+
+fn hear(edit connection: Connection, lines: [Str]) {
+  for expected in lines {
+    line = connection.read_line(1024).utf8_lossy()
+    if line != expected { panic("expected {expected}, but got {line}") }
+  }
+}
