@@ -67,6 +67,10 @@ pub fn Hub.end_frame(edit self, number: Int) {
 
 // Returns none if there's no room for another tool.
 pub fn Hub.add_tool(edit self) -> ToolId? {
+  claim if result is some(id) {
+    not (old @tools).has(id) and @only_tool_differs(old self, id)
+  }
+
   if @tools.size >= max_tools { return none }
   var tool = Tool()
   tool.tell_status(@has_emulator)

@@ -75,6 +75,11 @@ spec fn Query.is_noted(self, memory: Snapshot, spans: [Span], hop: Int) -> Bool 
   span.start == start and span.size == size
 }
 
+// `is_fresh` leaves no choice, so a value can't pass for broken, or for another value.
+pub proof fn only_one_reading_is_fresh(query: Query, memory: Snapshot, a: Reading, b: Reading) {
+  claim if query.is_fresh(memory, a) and query.is_fresh(memory, b) { a == b }
+}
+
 proof fn stays_broken(chain: Chain, memory: Snapshot, first: Int, last: Int) {
   require chain.target_after(memory, first) is none
   claim every hop in first..=last { chain.target_after(memory, hop) is none }

@@ -3,7 +3,7 @@ must not panic
 
 import ./diff { Diff }
 import ./memory { Snapshot, address_count }
-import ./query { Query, Reading, Walk, walk_still_holds }
+import ./query { Query, Reading, Walk, only_one_reading_is_fresh, walk_still_holds }
 import ./readers { Readers, reaches }
 
 // These bound the work that one tool can add to a frame.
@@ -157,4 +157,31 @@ proof fn unreached_watch_holds(watch: Watch, diff: Diff) {
   claim watch.is_current(diff.after)
 
   walk_still_holds(watch.query, watch.walk, diff.before, diff.after)
+}
+
+// What the claims of `advance` mean for a subscriber, in terms of the game's memory alone.
+pub proof fn reports_are_true_and_new(
+  was: Watchlist,
+  now: Watchlist,
+  diff: Diff,
+  changes: Changes,
+  name: Text,
+) {
+  require was.is_current(diff.before), now.is_current(diff.after), now.differs_by(was, changes)
+  require was.watches.has(name)
+
+  spec query = was.watches[name].query
+
+  // A report is true now, and wasn't a frame ago. So a chain that stays broken isn't reported
+  // again.
+  claim if changes.get(name) is some(reading) {
+    query.is_fresh(diff.after, reading) and not query.is_fresh(diff.before, reading)
+  }
+
+  // Silence means that what the tool was last told is still true.
+  claim changes.has(name) or query.is_fresh(diff.after, was.watches[name].walk.reading)
+
+  if changes.get(name) is some(reading) {
+    only_one_reading_is_fresh(query, diff.before, reading, was.watches[name].walk.reading)
+  }
 }
