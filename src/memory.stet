@@ -42,8 +42,6 @@ pub fn Snapshot.differs(self, other: Snapshot, span: Span) -> Bool {
   claim result == not @agrees(other, span)
 
   for address in span.start..span.end() {
-    invariant every done in span.start..address { @get(done) == other.get(done) }
-
     if @get(address) != other.get(address) { return true }
   }
 

@@ -95,6 +95,7 @@ pub proof fn walk_still_holds(query: Query, walk: Walk, before: Snapshot, after:
   claim query.is_fresh(after, walk.reading)
   claim query.depends_only_on(after, walk.spans)
 
+  // Each pointer is unchanged, so the chain ends in the same place, whose bytes are unchanged too.
   same_route(query, walk.spans, before, after, query.chain.offsets.size)
   prove query.is_noted(before, walk.spans, query.chain.offsets.size)
 }

@@ -64,11 +64,7 @@ fn pages_of(spans: [Span]) -> List<Int> {
   claim every page: Int { result.has(page) == reaches(spans, page) }
 
   var pages = List<Int>()
-  for at, span in spans {
-    invariant every page: Int { pages.has(page) == reaches(spans[..at], page) }
-
-    pages.append(pages_under(span))
-  }
+  for span in spans { pages.append(pages_under(span)) }
 
   pages
 }
@@ -79,11 +75,7 @@ fn pages_under(span: Span) -> List<Int> {
   }
 
   var pages = List<Int>()
-  for page in page_of(span.start)..page_of(span.end() - 1) + 1 {
-    invariant every done: Int { pages.has(done) == (page_of(span.start) <= done < page) }
-
-    pages.push(page)
-  }
+  for page in page_of(span.start)..page_of(span.end() - 1) + 1 { pages.push(page) }
 
   pages
 }

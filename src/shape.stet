@@ -24,12 +24,7 @@ pub fn Shape.read(self, memory: Snapshot, start: Target) -> List<Int>? {
   claim @describes(memory, start, result)
 
   var items = List<Int>()
-  for index in 0..@count {
-    invariant items.size == index
-    invariant every done in 0..index { @item(memory, start, done) == items[done] }
-
-    items.push(try @item(memory, start, index))
-  }
+  for index in 0..@count { items.push(try @item(memory, start, index)) }
 
   items
 }

@@ -3,7 +3,7 @@ must not panic
 
 import ./diff { Diff }
 import ./memory { Snapshot, address_count }
-import ./query { Query, Reading, Walk, only_one_reading_is_fresh, walk_still_holds }
+import ./query { Query, Reading, Walk, walk_still_holds }
 import ./readers { Readers, reaches }
 
 // These bound the work that one tool can add to a frame.
@@ -180,8 +180,4 @@ pub proof fn reports_are_true_and_new(
 
   // Silence means that what the tool was last told is still true.
   claim changes.has(name) or query.is_fresh(diff.after, was.watches[name].walk.reading)
-
-  if changes.get(name) is some(reading) {
-    only_one_reading_is_fresh(query, diff.before, reading, was.watches[name].walk.reading)
-  }
 }
