@@ -12,3 +12,14 @@
 4. When my chain leaves valid memory I'm told once that it's broken, and then nothing until it recovers.
 5. Another tool can't touch my watches, and one that stalls holds up neither me nor the game.
 6. Nothing that a game or a tool sends can crash the hub.
+
+## Other rules
+- Until the first frame ends there's no valid memory, so a watch that's added then starts out broken.
+- When the emulator leaves, watches stay, and its last finished frame stands until the next emulator finishes one. Its unfinished frame is dropped.
+- Frame numbers are the emulator's own. They may repeat or go back, as after a rewind.
+- Bytes that are written outside valid memory are lost without an error, as on the hardware.
+- An emulator's line that's malformed or out of range, such as a write that runs past 0xFFFF, gets `error bad_command` and closes its connection.
+- A frame's changes come in the byte order of their names, and an array is sent whole if any item changed.
+- A bit field is broken unless its whole word is in valid memory.
+- Once a client has sent its first line it may be silent for ever, but it's dropped after 60 s of silence before that or partway through a line.
+- A tool that reads nothing for 60 s while the hub is waiting to write to it is disconnected, with no last message.
