@@ -116,6 +116,14 @@ test "a paused game and a silent tool stay connected" {
   })
 }
 
+test "a client that says nothing, or stops partway through a line, is dropped after a minute" {
+  with_server(() => {
+    _ = send("client", each("", "publish\nfra", "subscribe\nwat"))
+    expect not write_bytes("client", "", 55s).is_closed()
+    expect write_bytes("client", "", 10s).is_closed()
+  })
+}
+
 test "each tool has names of its own" {
   with_server(() => {
     expect send("game", "publish\nwrite 0x2000 0102\nframe 1\n") == "ok\n"
