@@ -5,7 +5,7 @@ import ./diff { Diff }
 import ./memory { Snapshot }
 import ./message { Message }
 import ./outbox { Outbox }
-import ./query { Query, Reading }
+import ./query { Query }
 import ./watchlist { Changes, Watchlist }
 
 pub type Request = watch(name: Text, query: Query) | unwatch(name: Text)
@@ -24,6 +24,7 @@ pub fn Tool.take_outbox(edit self) -> Outbox { replace(edit @outbox, Outbox()) }
 
 pub fn Tool.answer(edit self, request: Request, memory: Snapshot) {
   claim if (old @watchlist).is_current(memory) { @watchlist.is_current(memory) }
+  claim @got_first_reading(old self, request, memory)
 
   match request {
     :watch(name, query) => @outbox.push(@watch(name, query, memory))
@@ -32,9 +33,6 @@ pub fn Tool.answer(edit self, request: Request, memory: Snapshot) {
 }
 
 fn Tool.watch(edit self, name: Str, query: Query, memory: Snapshot) -> Message {
-  claim result is :refused(_, _)
-    or (result is :watching(named, reading) and named == name and query.is_fresh(memory, reading))
-
   reading = @watchlist.add(name, query, memory) catch reason { return :refused(name, reason) }
   :watching(name, reading)
 }
@@ -62,5 +60,17 @@ pub spec fn Tool.was_told_of_frame(self, before: Tool, number: Int) -> Bool {
       } else {
         @outbox.follows(before.outbox, :frame(number, changes))
       }
+  }
+}
+
+// A request to watch has been answered with a fresh walk of its query, or else with a refusal.
+pub spec fn Tool.got_first_reading(self, before: Tool, request: Request, memory: Snapshot) -> Bool {
+  :watch(name, query) = request else return true
+  any reply: Message {
+    @outbox.follows(before.outbox, reply)
+      and (reply is :refused(_, _)
+        or (reply is :watching(named, reading)
+          and named == name
+          and query.is_fresh(memory, reading)))
   }
 }
