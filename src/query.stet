@@ -97,7 +97,6 @@ pub proof fn walk_still_holds(query: Query, walk: Walk, before: Snapshot, after:
 
   // Each pointer is unchanged, so the chain ends in the same place, whose bytes are unchanged too.
   same_route(query, walk.spans, before, after, query.chain.offsets.size)
-  prove query.is_noted(before, walk.spans, query.chain.offsets.size)
 }
 
 proof fn same_route(query: Query, spans: [Span], before: Snapshot, after: Snapshot, hops: Int) {
@@ -107,8 +106,5 @@ proof fn same_route(query: Query, spans: [Span], before: Snapshot, after: Snapsh
     query.chain.target_after(before, hop) == query.chain.target_after(after, hop)
   }
 
-  if hops > 0 {
-    same_route(query, spans, before, after, hops - 1)
-    prove query.is_noted(before, spans, hops - 1)
-  }
+  if hops > 0 { same_route(query, spans, before, after, hops - 1) }
 }
