@@ -50,12 +50,13 @@ fn Hub.set_status(edit self, has_emulator: Bool) {
 pub fn Hub.apply(edit self, event: Event) {
   // Nothing that a tool can see changes in the middle of a frame.
   claim identical(self, Hub { ..old self, machine: @machine })
+  claim @machine.follows(old @machine, event)
 
   @machine.apply(event)
 }
 
 pub fn Hub.end_frame(edit self, number: Int) {
-  claim every address: Address { @memory.get(address) == (old @machine).peek(address) }
+  claim every address: Int { @memory.get(address) == (old @machine).visible_at(address) }
   claim every id, before in old @tools {
     @tools.get(id) is some(tool) and tool.was_told_of_frame(before, number)
   }

@@ -31,6 +31,8 @@ pub type Machine { cells: List<u8>, windows: [Bank?; window_count] } where cells
 
 // The console as it's switched on, with zeros in all of its memory and every window empty.
 pub fn Machine.new() -> Machine {
+  claim result.is_at_power_on()
+
   Machine { cells: List.filled(cell_count, u8(0)), windows: [none; window_count] }
 }
 
@@ -41,12 +43,20 @@ fn Machine.cell_at(self, address: Address) -> Cell? {
   ram_size + bank * bank_size + (address - windows_start) % bank_size
 }
 
-pub fn Machine.peek(self, address: Address) -> u8? { @cells[try @cell_at(address)] }
+pub fn Machine.peek(self, address: Address) -> u8? {
+  claim result == @visible_at(address)
+
+  @cells[try @cell_at(address)]
+}
 
 pub fn Machine.apply(edit self, event: Event) {
+  claim @follows(old self, event)
+
   match event {
     :write(write) => {
       for offset, byte in write.bytes {
+        invariant @took_write(old self, write.start, write.bytes[..offset])
+
         // As on the hardware, a write to an address with nothing behind it is lost.
         if @cell_at(write.start + offset) is some(cell) { @cells[cell] = byte }
       }
@@ -56,7 +66,68 @@ pub fn Machine.apply(edit self, event: Event) {
 }
 
 pub fn Machine.snapshot(self) -> Snapshot {
-  claim every address: Address { result.get(address) == @peek(address) }
+  claim every address: Int { result.get(address) == @visible_at(address) }
 
   Snapshot.of(address => @peek(address))
+}
+
+// The claims name each stored byte by its place, so they'd be false if two places shared a cell.
+type Place = in_ram(RamAddress) | in_bank(Bank, BankOffset)
+type RamAddress = Int where 0x2000 <= it <= 0x7FFF
+type BankOffset = Int where 0 <= it < 0x2000
+
+spec fn Machine.stored_at(self, place: Place) -> u8 {
+  match place {
+    :in_ram(address) => @cells[address - ram_start]
+    :in_bank(bank, offset) => @cells[ram_size + bank * bank_size + offset]
+  }
+}
+
+// README.md's memory map. It checks `cell_at`, so it mustn't call that or share its constants.
+spec fn Machine.place_of(self, address: Int) -> Place? {
+  match address {
+    0x2000..=0x7FFF => :in_ram(address)
+    0x8000..=0x9FFF => :in_bank(try @windows[0], address - 0x8000)
+    0xA000..=0xBFFF => :in_bank(try @windows[1], address - 0xA000)
+    0xC000..=0xDFFF => :in_bank(try @windows[2], address - 0xC000)
+    0xE000..=0xFFFF => :in_bank(try @windows[3], address - 0xE000)
+    else => none
+  }
+}
+
+pub spec fn Machine.visible_at(self, address: Int) -> u8? { @stored_at(try @place_of(address)) }
+
+pub spec fn Machine.is_at_power_on(self) -> Bool {
+  every bank in @windows { bank is none } and every place: Place { @stored_at(place) == 0 }
+}
+
+// This is `before` after the event. A bank switch changes one window, and no stored byte.
+pub spec fn Machine.follows(self, before: Machine, event: Event) -> Bool {
+  match event {
+    :write(write) => @took_write(before, write.start, write.bytes)
+    :switch_bank(window, bank) => {
+      @windows[window] == bank
+        and every other: Window { other == window or @windows[other] == before.windows[other] }
+        and every place: Place { @stored_at(place) == before.stored_at(place) }
+    }
+  }
+}
+
+// A write changes no window, and only the places that it lands on. Each of those holds the last
+// byte that landed there, since a long write can reach a place through two windows.
+spec fn Machine.took_write(self, before: Machine, start: Int, bytes: [u8]) -> Bool {
+  end = start + bytes.size
+  @windows == before.windows
+    and every place: Place {
+      before.shows(place, start, end) or @stored_at(place) == before.stored_at(place)
+    }
+    and every address in start..end {
+      if before.place_of(address) is some(place) and not before.shows(place, address + 1, end) {
+        @stored_at(place) == bytes[address - start]
+      }
+    }
+}
+
+spec fn Machine.shows(self, place: Place, start: Int, end: Int) -> Bool {
+  any address in start..end { @place_of(address) == place }
 }

@@ -33,3 +33,11 @@ test "a write keeps the bytes that land in valid memory, and loses the rest" {
   machine.apply(:switch_bank(0, 0))
   expect [0x1FFF, 0x2000, 0x7FFF, 0x8000].map(at => machine.peek(at)) == [none, 2, 3, 0]
 }
+
+test "of two bytes of a write that reach one place through two windows, the later one stays" {
+  var machine = Machine()
+  machine.apply(:switch_bank(0, 5))
+  machine.apply(:switch_bank(1, 5))
+  machine.write(0x8000, List.filled(0x2000, u8(1)) + [2])
+  expect [0x8000, 0x8001, 0xA000, 0xA001].map(at => machine.peek(at)) == [2, 1, 2, 1]
+}
