@@ -31,6 +31,8 @@ pub fn Snapshot.get(self, address: Int) -> u8? {
 
 // Reads a little-endian number, unless any of its bytes is outside valid memory.
 pub fn Snapshot.word(self, address: Int, size: WordSize) -> u32? {
+  claim result == @number_at(address, size)
+
   first = u32(try @get(address))
   if size == 1 { return first }
   low_half = first + 0x100 * u32(try @get(address + 1))
@@ -50,4 +52,10 @@ pub fn Snapshot.differs(self, other: Snapshot, span: Span) -> Bool {
 
 pub spec fn Snapshot.agrees(self, other: Snapshot, span: Span) -> Bool {
   every address in span.start..span.end() { @get(address) == other.get(address) }
+}
+
+// The little-endian number in `size` bytes. It checks `word`, so it mustn't call that.
+pub spec fn Snapshot.number_at(self, address: Int, size: Int) -> Int? {
+  if size <= 0 { return 0 }
+  Int(try @get(address)) + 256 * (try @number_at(address + 1, size - 1))
 }

@@ -43,6 +43,8 @@ pub fn Query.walk(self, memory: Snapshot) -> Walk {
 }
 
 fn follow(memory: Snapshot, at: Target, offset: Offset) -> Target? {
+  claim result == pointed_to(memory, at, offset)
+
   pointer = try memory.word(at, pointer_size)
 
   // A large offset could carry a null pointer into valid memory.
@@ -58,9 +60,18 @@ pub spec fn Query.is_fresh(self, memory: Snapshot, reading: Reading) -> Bool {
   }
 }
 
-spec fn Chain.target_after(self, memory: Snapshot, hops: Int) -> Target? {
+spec fn Chain.target_after(self, memory: Snapshot, hops: Int) -> Int? {
   if hops <= 0 { return @base }
-  follow(memory, try @target_after(memory, hops - 1), try @offsets.get(hops - 1))
+  pointed_to(memory, try @target_after(memory, hops - 1), try @offsets.get(hops - 1))
+}
+
+// A pointer has 16 bits, and leads nowhere if it's zero. This checks `follow`, so it mustn't call
+// that or share its constants.
+spec fn pointed_to(memory: Snapshot, at: Int, offset: Int) -> Int? {
+  match (try memory.get(at), try memory.get(at + 1)) {
+    (0, 0) => none
+    (low, high) => 256 * Int(high) + Int(low) + offset
+  }
 }
 
 // Every place that a walk reaches has its span.

@@ -29,17 +29,34 @@ pub fn Shape.read(self, memory: Snapshot, start: Target) -> List<Int>? {
   items
 }
 
-pub spec fn Shape.describes(self, memory: Snapshot, start: Target, found: List<Int>?) -> Bool {
-  items = found else return any index in 0..@count { @item(memory, start, index) is none }
-  items.size == @count and every index in 0..@count { @item(memory, start, index) == items[index] }
-}
-
 fn Shape.item(self, memory: Snapshot, start: Target, index: ItemIndex) -> Int? {
+  claim result == @item_at(memory, start, index)
+
   @field(try memory.word(start + index * @word_size, @word_size))
 }
 
 fn Shape.field(self, word: u32) -> Int {
+  claim result == @value_in(word) by bits
+
   limit = 1 << (@high_bit - @low_bit + 1)
   bits = (Int(word) >> @low_bit) & (limit - 1)
   if @is_signed and bits >= limit / 2 { bits - limit } else { bits }
+}
+
+// What follows checks `item`, `field` and `Snapshot.word`, so it mustn't call them.
+pub spec fn Shape.describes(self, memory: Snapshot, start: Int, found: List<Int>?) -> Bool {
+  items = found else return any index in 0..@count { @item_at(memory, start, index) is none }
+  items.size == @count
+    and every index in 0..@count { @item_at(memory, start, index) == items[index] }
+}
+
+spec fn Shape.item_at(self, memory: Snapshot, start: Int, index: Int) -> Int? {
+  @value_in(try memory.number_at(start + index * @word_size, @word_size))
+}
+
+// In two's complement, the highest bit takes away what it would otherwise add.
+spec fn Shape.value_in(self, word: Int) -> Int {
+  lower_bits = word % (1 << @high_bit) / (1 << @low_bit)
+  highest_bit = word / (1 << @high_bit) % 2 * (1 << (@high_bit - @low_bit))
+  if @is_signed { lower_bits - highest_bit } else { lower_bits + highest_bit }
 }
