@@ -98,7 +98,9 @@ These errors leave the tool connected: `error bad_name`, `error bad_shape`, `err
 
 ### Limits
 
-There's room for 64 tools, and the next gets `error full`. Each may have 1,024 watches, whose values take up to 64 KiB of the console's memory in all. A tool that falls about 8 MiB behind gets the whole frames that fitted, then `error too_slow`, and is disconnected.
+There's room for 64 tools, and the next gets `error full`. Each may have 1,024 watches, whose values take up to 64 KiB of the console's memory in all.
+
+The messages that wait for a tool may count for up to 8 MiB. That estimates the hub's memory, and isn't the size of their text: each message counts 128 bytes, each reading in a frame 128 more, and each number 8. So there's room for 31,775 frames that change one number (about 0.8 MiB of text), or 42 that change a `u8` array of all work RAM (about 2 MiB, if it's mostly zeros). What the hub has already taken out to send isn't counted. A tool that falls further behind gets the whole frames that fitted, then `error too_slow`, and is disconnected.
 
 In one measurement, a frame that changed 200 chains and a 1 KiB map for each of 8 tools reached them all in 2 ms. The largest frame that the limits allow took 0.8 s, and 63 stalled tools with the most watches took the hub to 650 MB.
 

@@ -16,6 +16,7 @@ pub type Outbox {
   pub readonly has_overflowed: Bool = false,
   load: Load = 0,
 }
+  claim @load == @messages.sum(message => load_of(message))
 
 type Load = Int where 0 <= it <= max_load
 
@@ -34,21 +35,19 @@ pub fn Outbox.push(edit self, take message: Message) {
   }
 }
 
-// This is `before` with the message at its end, unless it says that it has overflowed.
-pub spec fn Outbox.follows(self, before: Outbox, message: Message) -> Bool {
-  if @has_overflowed {
-    identical(@messages, before.messages)
-  } else {
-    not before.has_overflowed and identical(@messages, before.messages + [message])
-  }
-}
-
 // Returns none if the message doesn't fit.
 fn load_after(start: Load, message: Message) -> Load? {
+  spec total = start + load_of(message)
+  claim if total <= max_load { result == total } else { result is none }
+
   var load = try Load.of(start + line_load)
   match message {
     :frame(_, changes) => {
-      for _, reading in changes { load = try Load.of(load + line_load + numbers_load(reading)) }
+      for _, reading in changes {
+        invariant load + load_of_changes(_rest) == total
+
+        load = try Load.of(load + line_load + numbers_load(reading))
+      }
     }
     :watching(_, reading) => load = try Load.of(load + numbers_load(reading))
     :online | :offline | :removed(_) | :refused(_, _) => {}
@@ -59,4 +58,35 @@ fn load_after(start: Load, message: Message) -> Load? {
 
 fn numbers_load(reading: Reading) -> Int {
   if reading is :value(items) { number_load * items.size } else { 0 }
+}
+
+// This is `before` with the message at its end if there was room, and otherwise it's marked.
+pub spec fn Outbox.follows(self, before: Outbox, message: Message) -> Bool {
+  if before.has_room_for(message) {
+    not @has_overflowed and identical(@messages, before.messages + [message])
+  } else {
+    @has_overflowed and identical(@messages, before.messages)
+  }
+}
+
+// These give README.md's limit in its own numbers, so that they check the constants too.
+spec fn Outbox.has_room_for(self, message: Message) -> Bool {
+  not @has_overflowed
+    and @messages.sum(waiting => load_of(waiting)) + load_of(message) <= 8 * 1024 * 1024
+}
+
+spec fn load_of(message: Message) -> Int {
+  match message {
+    :frame(_, changes) => 128 + load_of_changes(SpecMap.of(changes))
+    :watching(_, reading) => 128 + 8 * number_count(reading)
+    :online | :offline | :removed(_) | :refused(_, _) => 128
+  }
+}
+
+spec fn load_of_changes(changes: SpecMap<Text, Reading>) -> Int {
+  changes.entry_list().sum(change => 128 + 8 * number_count(change.value))
+}
+
+spec fn number_count(reading: Reading) -> Int {
+  if reading is :value(items) { items.size } else { 0 }
 }

@@ -1,3 +1,5 @@
+import ./watchlist { Changes }
+
 test "after a message that doesn't fit, even a small one is left out" {
   large = Message.watching("map", :value(List.filled(0x10000, 0)))
   var outbox = Outbox()
@@ -7,4 +9,26 @@ test "after a message that doesn't fit, even a small one is left out" {
   outbox.push(large)
   outbox.push(:offline)
   expect outbox.has_overflowed and outbox.messages.size == 15
+}
+
+test "an outbox can be filled to its last byte" {
+  var outbox = Outbox()
+  for _ in 0..65_536 { outbox.push(:online) }
+  expect not outbox.has_overflowed
+
+  outbox.push(:offline)
+  expect outbox.has_overflowed and outbox.messages.size == 65_536
+}
+
+// How many frames of one changed watch an outbox holds, and how many bytes of text they come to.
+fn capacity_for(name: Str, numbers: Size) -> (Int, Int) {
+  changes = Changes.of_pairs([(name, :value(List.filled(numbers, 0)))])
+  var outbox = Outbox()
+  while not outbox.has_overflowed { outbox.push(:frame(outbox.messages.size, changes)) }
+  (outbox.messages.size, outbox.messages.sum(message => message.lines().size))
+}
+
+test "the limit counts what the hub holds, and not the text that a tool receives" {
+  expect capacity_for("x", 1) == (31_775, 815_040)
+  expect capacity_for("ram", 0x6000) == (42, 2_065_340)
 }
