@@ -20,6 +20,7 @@
 - Bytes that are written outside valid memory are lost without an error, as on the hardware.
 - An emulator's line that's malformed or out of range, such as a write that runs past 0xFFFF, gets `error bad_command` and closes its connection.
 - A frame's changes come in the byte order of their names, and an array is sent whole if any item changed.
+- A watch that could be refused for several reasons gets the first of `name_taken`, `too_many_watches` and `too_many_bytes`.
 - A bit field is broken unless its whole word is in valid memory.
 - Once a client has sent its first line it may be silent for ever, but it's dropped after 60 s of silence before that or partway through a line.
 - A tool that reads nothing for 60 s while the hub is waiting to write to it is disconnected, with no last message.

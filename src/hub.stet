@@ -88,7 +88,7 @@ pub fn Hub.remove_tool(edit self, id: ToolId) {
 }
 
 pub fn Hub.answer(edit self, id: ToolId, request: Request) {
-  claim @tools[id].got_first_reading((old @tools)[id], request, @memory)
+  claim @tools[id].was_answered((old @tools)[id], request, @memory)
   claim @only_tool_differs(old self, id)
 
   tool_in(edit @tools, id).answer(request, @memory)

@@ -6,7 +6,7 @@ import ./memory { Snapshot }
 import ./message { Message }
 import ./outbox { Outbox }
 import ./query { Query }
-import ./watchlist { Changes, Watchlist }
+import ./watchlist { Changes, Refusal, Watchlist }
 
 pub type Request = watch(name: Text, query: Query) | unwatch(name: Text)
 
@@ -24,7 +24,7 @@ pub fn Tool.take_outbox(edit self) -> Outbox { replace(edit @outbox, Outbox()) }
 
 pub fn Tool.answer(edit self, request: Request, memory: Snapshot) {
   claim if (old @watchlist).is_current(memory) { @watchlist.is_current(memory) }
-  claim @got_first_reading(old self, request, memory)
+  claim @was_answered(old self, request, memory)
 
   match request {
     :watch(name, query) => @outbox.push(@watch(name, query, memory))
@@ -63,14 +63,38 @@ pub spec fn Tool.was_told_of_frame(self, before: Tool, number: Int) -> Bool {
   }
 }
 
-// A request to watch has been answered with a fresh walk of its query, or else with a refusal.
-pub spec fn Tool.got_first_reading(self, before: Tool, request: Request, memory: Snapshot) -> Bool {
-  :watch(name, query) = request else return true
-  any reply: Message {
-    @outbox.follows(before.outbox, reply)
-      and (reply is :refused(_, _)
-        or (reply is :watching(named, reading)
-          and named == name
-          and query.is_fresh(memory, reading)))
+// The request has been carried out unless there was a reason to refuse it, and has had one reply.
+pub spec fn Tool.was_answered(self, before: Tool, request: Request, memory: Snapshot) -> Bool {
+  match request {
+    :watch(name, query) => if before.watchlist.reason_to_refuse(name, query) is some(reason) {
+      @was_refused(before, name, reason)
+    } else {
+      @gained_watch(before, name, query, memory)
+    }
+    :unwatch(name) => if before.watchlist.watches.has(name) {
+      @lost_watch(before, name)
+    } else {
+      @was_refused(before, name, :no_such_watch)
+    }
   }
+}
+
+spec fn Tool.was_refused(self, before: Tool, name: Text, reason: Refusal) -> Bool {
+  @watchlist.watches == before.watchlist.watches
+    and @outbox.follows(before.outbox, :refused(name, reason))
+}
+
+// The reading that's kept, which later frames are compared with, is the one that the tool is sent.
+spec fn Tool.gained_watch(self, before: Tool, name: Text, query: Query, memory: Snapshot) -> Bool {
+  watch = @watchlist.watches.get(name) else return false
+  watch.query == query
+    and query.is_fresh(memory, watch.walk.reading)
+    and @watchlist.only_watch_differs(before.watchlist, name)
+    and @outbox.follows(before.outbox, :watching(name, watch.walk.reading))
+}
+
+spec fn Tool.lost_watch(self, before: Tool, name: Text) -> Bool {
+  not @watchlist.watches.has(name)
+    and @watchlist.only_watch_differs(before.watchlist, name)
+    and @outbox.follows(before.outbox, :removed(name))
 }

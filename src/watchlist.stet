@@ -25,6 +25,7 @@ pub type Watchlist { pub readonly watches: Map<Text, Watch>, readers: Readers }
       == (@watches.get(name) is some(watch) and reaches(watch.walk.spans, page))
   }
   claim @watches.size <= max_watches
+  claim bytes_watched(SpecMap.of(@watches)) <= max_watched_bytes
 
 pub fn Watchlist.new() -> Watchlist { Watchlist { watches: Map(), readers: Readers() } }
 
@@ -37,11 +38,13 @@ pub fn Watchlist.add(edit self, name: Str, take query: Query, memory: Snapshot) 
     @watches.get(name) is some(watch) and watch.query == query and watch.walk.reading == result
   }
 
-  claim every other: Text {
-    other == name or @watches.get(other) == (old @watches).get(other)
-  }
-
+  claim @only_watch_differs(old self, name)
   claim if fails { identical(self, old self) }
+  claim if (old self).reason_to_refuse(name, query) is some(reason) {
+    fails Refusal(given) and given == reason
+  } else {
+    succeeds
+  }
 
   if @refusal(name, query) is some(refusal) { fail refusal }
   walk = query.walk(memory)
@@ -51,10 +54,16 @@ pub fn Watchlist.add(edit self, name: Str, take query: Query, memory: Snapshot) 
 }
 
 fn Watchlist.refusal(self, name: Str, query: Query) -> Refusal? {
+  claim result == @reason_to_refuse(name, query)
+
   if @watches.has(name) { return :name_taken }
   if @watches.size >= max_watches { return :too_many_watches }
   var bytes = query.shape.byte_count()
   for _, watch in @watches {
+    invariant bytes <= max_watched_bytes
+    invariant bytes + bytes_watched(_rest)
+      == value_size(query) + bytes_watched(SpecMap.of(@watches))
+
     bytes += watch.query.shape.byte_count()
     if bytes > max_watched_bytes { return :too_many_bytes }
   }
@@ -63,10 +72,9 @@ fn Watchlist.refusal(self, name: Str, query: Query) -> Refusal? {
 }
 
 pub fn Watchlist.remove(edit self, name: Str) fails Refusal {
+  claim if (old @watches).has(name) { succeeds } else { fails :no_such_watch }
   claim not @watches.has(name)
-  claim every other: Text {
-    other == name or @watches.get(other) == (old @watches).get(other)
-  }
+  claim @only_watch_differs(old self, name)
 
   watch = @watches.swap_remove(name) else fail Refusal.no_such_watch
   @readers.remove(name, watch.walk.spans)
@@ -105,9 +113,7 @@ fn Watchlist.rewire(edit self, name: Str, diff: Diff) -> Reading? {
   proved require @watches.has(name) and @watches[name].is_current(diff.before)
   claim @watches.has(name) and @watches[name].is_current(diff.after)
   claim is_change((old @watches).get(name), @watches.get(name), result)
-  claim every other: Text {
-    other == name or @watches.get(other) == (old @watches).get(other)
-  }
+  claim @only_watch_differs(old self, name)
 
   edit watch = @watches[name]
   if not diff.touches(watch.walk.spans) {
@@ -122,6 +128,26 @@ fn Watchlist.rewire(edit self, name: Str, diff: Diff) -> Reading? {
   }
 
   if watch.walk.reading == previous.reading { none } else { watch.walk.reading }
+}
+
+// README.md's limits, in its own numbers. This checks `refusal`, so the two mustn't be merged.
+pub spec fn Watchlist.reason_to_refuse(self, name: Str, query: Query) -> Refusal? {
+  if @watches.has(name) { return :name_taken }
+  if @watches.size + 1 > 1024 { return :too_many_watches }
+  if bytes_watched(SpecMap.of(@watches)) + value_size(query) > 64 * 1024 { return :too_many_bytes }
+  none
+}
+
+spec fn bytes_watched(watches: SpecMap<Text, Watch>) -> Int {
+  watches.entry_list().sum(entry => value_size(entry.value.query))
+}
+
+spec fn value_size(query: Query) -> Int { query.shape.count * query.shape.word_size }
+
+pub spec fn Watchlist.only_watch_differs(self, before: Watchlist, name: Str) -> Bool {
+  every other: Text {
+    other == name or @watches.get(other) == before.watches.get(other)
+  }
 }
 
 // Every watch holds what a fresh walk would find, and knows all the bytes that this depends on.
