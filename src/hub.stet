@@ -3,7 +3,8 @@ must only panic explicitly
 
 import ./diff { Diff }
 import ./machine { Event, Machine }
-import ./memory { Address, Snapshot }
+import ./memory { Snapshot }
+import ./message { Message }
 import ./outbox { Outbox }
 import ./tool { Request, Tool }
 
@@ -23,12 +24,23 @@ pub type Hub {
   // A new tool never takes another's place.
   claim every id, _ in @tools { id < @next_id }
 
-pub fn Hub.new() -> Hub { Hub { machine: Machine(), memory: Snapshot.blank() } }
+pub fn Hub.new() -> Hub {
+  claim not result.has_emulator and result.tools.is_empty()
+  claim every address: Int { result.memory.get(address) is none }
+
+  Hub { machine: Machine(), memory: Snapshot.blank() }
+}
 
 // Returns false if another emulator is already publishing. A new one starts from power-on, which
 // also drops any frame that the last one left unfinished.
 pub fn Hub.attach_emulator(edit self) -> Bool {
+  claim result == not old @has_emulator
   claim @memory == old @memory
+  claim if result {
+    @has_emulator and @machine.is_at_power_on() and @only_told_tools(old self, :online)
+  } else {
+    identical(self, old self)
+  }
 
   if @has_emulator { return false }
   @machine = Machine()
@@ -38,11 +50,14 @@ pub fn Hub.attach_emulator(edit self) -> Bool {
 
 pub fn Hub.detach_emulator(edit self) {
   claim @memory == old @memory
+  claim not @has_emulator and @only_told_tools(old self, :offline)
 
   @set_status(false)
 }
 
 fn Hub.set_status(edit self, has_emulator: Bool) {
+  claim @only_told_tools(old self, if has_emulator { :online } else { :offline })
+
   @has_emulator = has_emulator
   for _, edit tool in @tools { tool.tell_status(has_emulator) }
 }
@@ -61,6 +76,9 @@ pub fn Hub.end_frame(edit self, number: Int) {
     @tools.get(id) is some(tool) and tool.was_told_of_frame(before, number)
   }
 
+  claim @tools.size == old @tools.size
+  claim identical(self, Hub { ..old self, memory: @memory, tools: @tools })
+
   diff = Diff(@memory, @machine.snapshot())
   for _, edit tool in @tools { tool.end_frame(number, diff) }
   @memory = diff.after
@@ -68,8 +86,13 @@ pub fn Hub.end_frame(edit self, number: Int) {
 
 // Returns none if there's no room for another tool.
 pub fn Hub.add_tool(edit self) -> ToolId? {
+  claim (result is not none) == (old @tools.size < 64)
   claim if result is some(id) {
-    not (old @tools).has(id) and @only_tool_differs(old self, id)
+    not (old @tools).has(id)
+      and @only_tool_differs(old self, id)
+      and @tools[id].has_just_joined(@has_emulator)
+  } else {
+    identical(self, old self)
   }
 
   if @tools.size >= max_tools { return none }
@@ -82,6 +105,7 @@ pub fn Hub.add_tool(edit self) -> ToolId? {
 }
 
 pub fn Hub.remove_tool(edit self, id: ToolId) {
+  claim not @tools.has(id)
   claim @only_tool_differs(old self, id)
 
   @tools.swap_remove(id)
@@ -94,9 +118,17 @@ pub fn Hub.answer(edit self, id: ToolId, request: Request) {
   tool_in(edit @tools, id).answer(request, @memory)
 }
 
-pub fn Hub.has_output(self, id: ToolId) -> Bool { not tool_in(@tools, id).outbox.is_empty() }
+pub fn Hub.has_output(self, id: ToolId) -> Bool {
+  claim result == (@tools[id].outbox.messages.size > 0 or @tools[id].outbox.has_overflowed)
+
+  not tool_in(@tools, id).outbox.is_empty()
+}
 
 pub fn Hub.take_outbox(edit self, id: ToolId) -> Outbox {
+  // Each message is handed over once, and so is the mark that says that some were left out.
+  claim identical(result, (old @tools)[id].outbox)
+  claim @tools[id].outbox.messages.is_empty() and not @tools[id].outbox.has_overflowed
+  claim identical(@tools[id].watchlist, (old @tools)[id].watchlist)
   claim @only_tool_differs(old self, id)
 
   tool_in(edit @tools, id).take_outbox()
@@ -107,7 +139,17 @@ fn tool_in(tools: Map<ToolId, Tool>, id: ToolId) -> edit Tool {
 }
 
 spec fn Hub.only_tool_differs(self, before: Hub, id: ToolId) -> Bool {
-  @memory == before.memory and identical(@machine, before.machine) and every other: ToolId {
-    other == id or identical(@tools.get(other), before.tools.get(other))
+  @memory == before.memory
+    and identical(@machine, before.machine)
+    and @has_emulator == before.has_emulator
+    and every other: ToolId {
+      other == id or identical(@tools.get(other), before.tools.get(other))
+    }
+}
+
+// The same tools have the same watches, and each has been given this message.
+spec fn Hub.only_told_tools(self, before: Hub, message: Message) -> Bool {
+  @tools.size == before.tools.size and every id, was in before.tools {
+    @tools.get(id) is some(tool) and tool.was_only_told(was, message)
   }
 }

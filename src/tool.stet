@@ -17,6 +17,8 @@ pub type Tool { pub readonly watchlist: Watchlist, pub readonly outbox: Outbox }
 pub fn Tool.new() -> Tool { Tool { watchlist: Watchlist(), outbox: Outbox() } }
 
 pub fn Tool.tell_status(edit self, is_online: Bool) {
+  claim @was_only_told(old self, if is_online { :online } else { :offline })
+
   @outbox.push(if is_online { :online } else { :offline })
 }
 
@@ -49,6 +51,16 @@ pub fn Tool.end_frame(edit self, number: Int, diff: Diff) {
 
   changes = @watchlist.advance(diff)
   if not changes.is_empty() { @outbox.push(:frame(number, changes)) }
+}
+
+pub spec fn Tool.has_just_joined(self, is_online: Bool) -> Bool {
+  @watchlist.watches.is_empty()
+    and not @outbox.has_overflowed
+    and @outbox.messages == [if is_online { Message.online } else { Message.offline }]
+}
+
+pub spec fn Tool.was_only_told(self, before: Tool, message: Message) -> Bool {
+  identical(@watchlist, before.watchlist) and @outbox.follows(before.outbox, message)
 }
 
 // The outbox has gained exactly the readings that changed, in one message, or nothing if none did.
