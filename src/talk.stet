@@ -36,6 +36,19 @@ unique type Attachment {} cleanup detach_emulator()
 unique type Subscription { id: ToolId } cleanup SharedHub.remove_tool(id)
 
 pub fn handle_connection(edit connection: Connection) {
+  // Only a client that was let in as the emulator can change the memory or end a frame.
+  claim before SharedHub.apply(_) { SharedHub.attach_emulator returned true }
+  claim before SharedHub.end_frame(_) { SharedHub.attach_emulator returned true }
+
+  // A tool makes requests and takes messages only under the id that it was given.
+  claim before SharedHub.answer(id, _) { last SharedHub.add_tool returned given and given == id }
+  claim before SharedHub.take_outbox(id) { last SharedHub.add_tool returned given and given == id }
+
+  // Taking an outbox clears its mark, so another one would have frames from after the gap.
+  claim before SharedHub.take_outbox(_) {
+    every SharedHub.take_outbox(_) returned outbox { not outbox.has_overflowed }
+  }
+
   connection.mark_idle()
   match connection.read_line(max_line_size).utf8_lossy().trim() {
     "publish" => serve_emulator(edit connection)
