@@ -10,7 +10,15 @@ const tool_count = 2
 
 type Action = poke(address: Int, byte: Int) | show(window: Int, bank: Int?)
 
-data Subject { base: Int, offsets: List<Int>, word_size: Int, count: Int }
+data Subject {
+  base: Int,
+  offsets: List<Int>,
+  word_size: Int,
+  is_signed: Bool,
+  bits: (Int, Int)?,
+  count: Int?,
+}
+
 data ModelWatch { subject: Subject, last_line: Text }
 
 data Model {
@@ -58,17 +66,63 @@ fn Replay.line(self, name: Str, subject: Subject) -> Text {
     address = pointer + offset
   }
 
-  for index in 0..subject.count {
-    item =
+  for index in 0..(subject.count else 1) {
+    word =
       @number(address + index * subject.word_size, subject.word_size) else return "broken {name}\n"
-    line.add(" {item}")
+    line.add(" {subject.number_in(word)}")
   }
 
   line + "\n"
 }
 
+// Reads the bits from the highest down. In a signed number, the highest is worth minus one.
+fn Subject.number_in(self, word: Int) -> Int {
+  (low, high) = @bits else (0, 8 * @word_size - 1)
+  var total = 0
+  for position in reverse low..high + 1 {
+    bit = word / 2.pow(position) % 2
+    total = 2 * total + if @is_signed and position == high { -bit } else { bit }
+  }
+
+  total
+}
+
+// The shape and the address, as a tool writes them.
+fn Subject.text(self) -> Text {
+  var shape = "{if @is_signed { "i" } else { "u" }}{8 * @word_size}", address = "{@base}"
+  if @bits is some((low, high)) {
+    shape.add(if low == high { ":{low}" } else { ":{low}-{high}" })
+  }
+
+  if @count is some(count) { shape.add("[{count}]") }
+  for offset in @offsets {
+    address = "[{address}]{if offset < 0 { "" } else { "+" }}{offset}"
+  }
+
+  "{shape} {address}"
+}
+
+// Kinds of watch that a game could draw and yet never test, because they were always broken.
+type Rarity = negative | bit_field | array_over_pages | longest_chain
+
+fn rarities_in(subject: Subject, line: Str) -> List<Rarity> {
+  Rarity.all.filter(
+    rarity => line.starts_with("value") and match rarity {
+      :negative => line.contains(" -")
+      :bit_field => subject.bits is not none
+      :array_over_pages => (subject.count else 1) * subject.word_size > 512
+      :longest_chain => subject.offsets.size == 16
+    }
+  )
+}
+
 // Takes the same random steps in the hub and in the model.
-type Trial { rng: random.Rng, hub: Hub = Hub(), model: Model = Model {} }
+type Trial {
+  rng: random.Rng,
+  hub: Hub = Hub(),
+  model: Model = Model {},
+  reported: Set<Rarity> = Set(),
+}
 
 fn Trial.near_edge(edit self) -> Int {
   edges[@rng.below(edges.size)] + [-2, -1, 0, 0, 0, 1][@rng.below(6)]
@@ -94,11 +148,40 @@ fn Trial.write_pointer(edit self) {
   ])
 }
 
+// Changes a byte that may be in the middle of a long array, pages away from both of its ends.
+fn Trial.write_item(edit self) {
+  address = min(@near_edge() + @rng.below(0x400), 0xFFFF)
+  byte = @rng.below(256)
+  @publish("write {address} {byte.hex(2)}", [:poke(address, byte)])
+}
+
 fn Trial.switch_bank(edit self) {
   window = @rng.below(4)
   if @rng.below(5) == 0 { return @publish("bank {window} none", [:show(window, none)]) }
   bank = @rng.below(2)
   @publish("bank {window} {bank}", [:show(window, bank)])
+}
+
+fn Trial.random_subject(edit self) -> Subject {
+  word_size = 1 << @rng.below(3)
+  low = @rng.below(8 * word_size)
+  high = low + @rng.below(8 * word_size - low)
+  hops = [0, 1, 2, 3, 4 + @rng.below(12), 16][@rng.below(6)]
+
+  // A long chain has only a few offsets that aren't zero, or it would nearly always be broken.
+  var offsets = List<Int>()
+  for _ in 0..hops {
+    offsets.push(if @rng.below(hops) < 3 { [-2, 0, 0, 0, 1, 0x2000][@rng.below(6)] } else { 0 })
+  }
+
+  Subject {
+    base: @near_edge(),
+    offsets,
+    word_size,
+    is_signed: @rng.below(2) == 0,
+    bits: if @rng.below(3) == 0 { (low, high) } else { none },
+    count: if @rng.below(3) == 0 { none } else { 1 + @rng.below([2, 8, 600][@rng.below(3)]) },
+  }
 }
 
 fn Trial.toggle_watch(edit self) {
@@ -110,21 +193,8 @@ fn Trial.toggle_watch(edit self) {
     return
   }
 
-  var subject = Subject {
-    base: @near_edge(),
-    offsets: [],
-    word_size: 1 << @rng.below(3),
-    count: 1 + @rng.below(2),
-  }
-
-  var address = "{subject.base}"
-  for _ in 0..@rng.below(4) {
-    offset = [-2, 0, 0, 0, 1, 0x2000][@rng.below(6)]
-    subject.offsets.push(offset)
-    address = "[{address}]{if offset < 0 { "" } else { "+" }}{offset}"
-  }
-
-  @hub.answer(id, parse.request("watch {name} u{8 * subject.word_size}[{subject.count}] {address}"))
+  subject = @random_subject()
+  @hub.answer(id, parse.request("watch {name} {subject.text()}"))
   last_line = replay(@model.finished).line(name, subject)
   expect @output(id) == last_line
   @model.watches[id][name] = ModelWatch { subject, last_line }
@@ -139,7 +209,11 @@ fn Trial.end_frame(edit self, number: Int) {
     for name in @model.watches[id].keys().sorted() {
       edit watch = @model.watches[id][name]
       line = state.line(name, watch.subject)
-      if line != watch.last_line { expected.add(line) }
+      if line != watch.last_line {
+        expected.add(line)
+        @reported.extend(rarities_in(watch.subject, line))
+      }
+
       watch.last_line = line
     }
 
@@ -154,23 +228,34 @@ fn Trial.restart_emulator(edit self) {
   for id in 0..tool_count { expect @output(id) == "offline\nonline\n" }
 }
 
-test "tools are told exactly what walking every chain at every frame's end would tell them" {
-  set_time_limit(120s)
-  var trial = Trial { rng: random.new(each(0..20)) }
+// Returns the rare kinds of watch for which a frame reported a value.
+fn play_game(seed: Int) -> Set<Rarity> {
+  var trial = Trial { rng: random.new(seed) }
   expect trial.hub.attach_emulator()
   for id in 0..tool_count {
     expect trial.hub.add_tool() == id and trial.output(id) == "online\n"
   }
 
-  for step in 0..600 {
-    match trial.rng.below(200) {
+  for step in 0..700 {
+    match trial.rng.below(230) {
       0 => trial.restart_emulator()
       1..=30 => trial.switch_bank()
       31..=60 => trial.toggle_watch()
       61..=100 => trial.end_frame(step)
+      101..=130 => trial.write_item()
       else => trial.write_pointer()
     }
 
     for id in 0..tool_count { expect not trial.hub.has_output(id) }
   }
+
+  trial.reported
+}
+
+test "tools are told exactly what walking every chain at every frame's end would tell them" {
+  set_time_limit(120s)
+  first_seed = each(0, 10, 20)
+  var reported = Set<Rarity>()
+  for seed in first_seed..first_seed + 10 { reported.add_all(play_game(seed)) }
+  expect reported == Set.of(Rarity.all)
 }
