@@ -59,6 +59,22 @@ test "an emulator gets no replies, until a bad line ends its connection" {
   })
 }
 
+test "a line may have 16,448 bytes before its ending, and no more" {
+  ending = each("\n", "\r\n")
+  with_server(() => {
+    expect send("tool", "subscribe".pad_end(16_448) + ending) == "offline\n"
+    expect send("tool", "watch x u8 0x2000".pad_end(16_448) + ending) == "broken x\n"
+    expect send("game", "publish\n") == "ok\n"
+    expect play("frame 1".pad_end(16_448) + ending) == "online\nframe 1\nvalue x 0\nend\n"
+
+    expect send_last("other", "subscribe".pad_end(16_449) + ending) == "error too_long\n"
+    expect send_last("game", "write 0x2000 01\n" + "frame 2".pad_end(16_449) + ending)
+      == "error too_long\n"
+    expect receive("tool") == "offline\n"
+    expect send_last("tool", "unwatch x".pad_end(16_449) + ending) == "error too_long\n"
+  })
+}
+
 test "a tool follows a value as its object moves, is switched out and comes back" {
   with_server(() => {
     expect send("tool", "subscribe\nwatch hp u16 [0x2000]+4\n") == "offline\nbroken hp\n"
@@ -124,6 +140,21 @@ test "a client that says nothing, or stops partway through a line, is dropped af
   })
 }
 
+test "a tool gets its frames partway through a line, and they don't put off its timeout" {
+  with_server(() => {
+    expect send("game", "publish\n") == "ok\n"
+    expect send("tool", "subscribe\nwatch x u8 0x2000\nwatch y u") == "online\nbroken x\n"
+    expect play("frame 0\n") == "frame 0\nvalue x 0\nend\n"
+    expect send("tool", "8 0x2001\nunwa") == "value y 0\n"
+    for n in 1..=5 {
+      wait(9s)
+      expect play("write 0x2000 0{n}\nframe {n}\n") == "frame {n}\nvalue x {n}\nend\n"
+    }
+
+    expect write_bytes("tool", "", 15s).is_closed()
+  })
+}
+
 test "each tool has names of its own" {
   with_server(() => {
     expect send("game", "publish\nwrite 0x2000 0102\nframe 1\n") == "ok\n"
@@ -178,6 +209,35 @@ test "a tool that stops reading holds nobody up, and is told where its frames st
     frames = List.filled_by(heard.count("end\n"), n => "frame {n}\nvalue ram {n}{zeros}\nend\n")
     expect heard == frames.join("") + "error too_slow\n"
     expect frames.size >= 42 and reply.is_closed()  // An outbox holds 42 of these frames.
+  })
+}
+
+// Leaves "tool" with more to read than its socket holds, though far less than its outbox does.
+// Returns all that it's owed.
+fn stall_tool() -> Text {
+  expect send("game", "publish\n") == "ok\n"
+  expect send("tool", "subscribe\nwatch ram u8[0x6000] 0x2000\n") == "online\nbroken ram\n"
+  expect send("game", List.filled_by(4, n => "write 0x2000 0{n}\nframe {n}\n").join("")) == ""
+  List.filled_by(4, n => "frame {n}\nvalue ram {n}{" 0".repeat(0x5FFF)}\nend\n").join("")
+}
+
+test "a tool that reads nothing for just under a minute loses nothing" {
+  with_server(() => {
+    owed = stall_tool()
+    wait(57s)
+    expect write_bytes_until("tool", "", 10s, _ => false).bytes().utf8_lossy() == owed
+    expect send("tool", "unwatch ram\n") == "removed ram\n"
+  })
+}
+
+test "a tool that reads nothing for a minute is dropped, with no last message" {
+  with_server(() => {
+    owed = stall_tool()
+    wait(61s)
+    reply = write_bytes_until("tool", "", 10s, _ => false)
+    expect reply.is_closed()
+    expect owed.bytes.starts_with(reply.bytes()) and reply.bytes().size < owed.size
+    expect send("next", "subscribe\nwatch x u8 0x2000\n") == "online\nvalue x 3\n"
   })
 }
 

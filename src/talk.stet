@@ -11,7 +11,9 @@ const outboxes_changed = tasks.Notify.new()
 
 pub const options: listener.Options = listener.Options {
   shutdown_timeout: 4s,
+  idle_timeout: 60s,
   read_timeout: 60s,
+  write_timeout: 60s,
   files_per_connection: 0,
   memory_per_connection: 128 << 10,
   limits: tasks.Limits { cpu: :per_slice(10s), memory: 32 << 20 },  // room for a full outbox
