@@ -123,6 +123,54 @@ test "a frame that the emulator never finishes is never shown, and watches outli
   })
 }
 
+type Ending = hang_up | bad_line | not_text | long_line | half_line
+
+fn end_connection(connection: Str, ending: Ending) {
+  match ending {
+    :hang_up => close(connection)
+    :bad_line => expect send_last(connection, "subscribe\nframe 2\n") == "error bad_command\n"
+    :not_text => expect send_last(connection, [0xFF, 0, 0xC3, '\n']) == "error bad_command\n"
+    :long_line => expect send_last(connection, "a".repeat(20_000)) == "error too_long\n"
+    :half_line => expect write_bytes(connection, "frame 2", 65s).is_closed()
+  }
+
+  wait(1s)
+}
+
+test "however an emulator's connection ends, its half frame is dropped and its place is freed" {
+  ending = each(Ending.all)
+  with_server(() => {
+    expect send("game", "publish\nbank 0 1\nwrite 0x8000 01\nframe 1\nwrite 0x8000 02\n") == "ok\n"
+    expect send("tool", "subscribe\nwatch x u8 0x8000\n") == "online\nvalue x 1\n"
+    end_connection("game", ending)
+    expect receive("tool") == "offline\n"
+    expect send("next", "publish\nframe 0\nbank 0 1\nframe 0\n") == "ok\n"
+    expect receive("tool") == "online\nframe 0\nbroken x\nend\nframe 0\nvalue x 0\nend\n"
+  })
+}
+
+test "an emulator that's refused changes nothing, even in the middle of a frame" {
+  with_server(() => {
+    expect send("game", "publish\nframe 1\nwrite 0x2000 01\n") == "ok\n"
+    expect send("tool", "subscribe\nwatch x u8 0x2000\n") == "online\nvalue x 0\n"
+    expect send_last("second", "publish\nwrite 0x2000 02\nframe 9\n") == "error busy\n"
+    expect play("frame 2\n") == "frame 2\nvalue x 1\nend\n"
+  })
+}
+
+test "however a tool's connection ends, it frees its own place and no other" {
+  ending = each(Ending.all)
+  with_server(() => {
+    expect send("game", "publish\n") == "ok\n"
+    expect send("tool", "subscribe\nwatch x u8 0x2000\n") == "online\nbroken x\n"
+    for number in 1..64 { expect send("tool-{number}", "subscribe\n") == "online\n" }
+    end_connection("tool-1", ending)
+    expect send("late", "subscribe\n") == "online\n"
+    expect send_last("extra", "subscribe\n") == "error full\n"
+    expect play("frame 1\n") == "frame 1\nvalue x 0\nend\n"
+  })
+}
+
 test "a paused game and a silent tool stay connected" {
   with_server(() => {
     expect send("game", "publish\n") == "ok\n"

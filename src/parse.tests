@@ -32,3 +32,50 @@ test "a chain that's malformed or out of range is refused" {
   for text in ["0x10000", "[1]+0x10000", "[1]-0x10000"] { expect chain(text) is none }
   expect chain("{"[".repeat(17)}1{"]".repeat(17)}") is none
 }
+
+test "every write and bank switch can be sent" (event: Event) {
+  line = match event {
+    :write(Write { start, bytes }) => "write 0x{start.hex(4)} {codec.hex(bytes)}"
+    :switch_bank(window, some(bank)) => "bank {window} {bank}"
+    :switch_bank(window, none) => "bank {window} none"
+  }
+
+  if event is :write(Write { bytes: [], .. }) {
+    expect emulator_line(line) is none
+  } else {
+    expect emulator_line(line) == :event(event)
+  }
+}
+
+test "every query can be asked for" (query: Query) {
+  Shape { word_size, is_signed, low_bit, high_bit, count } = query.shape
+  shape_text = "{if is_signed { "i" } else { "u" }}{8 * word_size}:{low_bit}-{high_bit}[{count}]"
+  var address = "{query.chain.base}"
+  for step in query.chain.offsets {
+    address = "[{address}]{if step < 0 { "-" } else { "+" }}0x{step.abs().hex(1)}"
+  }
+
+  expect request("watch x {shape_text} {address}") == :watch("x", query)
+}
+
+test "the largest arrays, addresses and offsets are accepted" {
+  for text in ["u8[65536]", "i16[32768]", "u32:31[16384]"] {
+    expect shape(text)?.byte_count() == 65_536
+  }
+
+  expect chain("[[0xFFFF]+0xFFFF]-0xFFFF") == Chain { base: 0xFFFF, offsets: [0xFFFF, -0xFFFF] }
+}
+
+test "a name has up to 64 letters, digits, underscores, dots and hyphens" {
+  var allowed = ""
+  for code in 0..=255 {
+    name = "a{Char(u8(code))}b"
+    parsed = request("unwatch {name}") catch _ { continue }
+    expect parsed == :unwatch(name)
+    allowed.push_char(Char(u8(code)))
+  }
+
+  expect allowed == "-.0123456789ABCDEFGHIJKLMNOPQRSTUVWXYZ_abcdefghijklmnopqrstuvwxyz"
+  expect request("unwatch {"n".repeat(64)}") == :unwatch("n".repeat(64))
+  expect request("unwatch {"n".repeat(65)}") fails :bad_name
+}
