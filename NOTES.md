@@ -3,7 +3,7 @@
 ## Open questions
 - **Who may connect?** SPEC.md has no sign-in, so the hub listens only on the loopback address, and any program on that machine may publish or watch. Tools on other machines would need tokens.
 - **What does the console look like?** SPEC.md leaves it to be invented, along with the protocol. README.md gives both.
-- **What should a tool that can't keep up get?** Skipping frames could hide the one that a timer was waiting for, so such a tool is told and disconnected.
+- **What should a tool that can't keep up get?** Skipping frames could hide the one that a timer was waiting for, so such a tool is told and disconnected. How far it may fall behind is counted in the hub's memory and not in text, since memory is what the limit protects.
 
 ## Rules that must always hold
 1. I only see values as they stood at the end of a frame, and never half of one.
@@ -18,6 +18,7 @@
 - When the emulator leaves, watches stay, and its last finished frame stands until the next emulator finishes one. Its unfinished frame is dropped.
 - Frame numbers are the emulator's own. They may repeat or go back, as after a rewind.
 - Bytes that are written outside valid memory are lost without an error, as on the hardware.
+- If one write reaches the same byte of a bank through two windows, the later byte stays.
 - An emulator's line that's malformed or out of range, such as a write that runs past 0xFFFF, gets `error bad_command` and closes its connection.
 - A frame's changes come in the byte order of their names, and an array is sent whole if any item changed.
 - A watch that could be refused for several reasons gets the first of `name_taken`, `too_many_watches` and `too_many_bytes`.

@@ -110,19 +110,33 @@ In one measurement, a frame that changed 200 chains and a 1 KiB map for each of 
 
 ## What's proved
 
-These hold for the hub's state, up to the point where a message is in a tool's outbox:
+These proofs begin where a line has been parsed, and stop where a tool's messages are handed to its connection. They state the memory map, pointers, words, bit fields and limits apart from the code that implements them.
 
-- A write or a bank switch changes nothing that a tool can see. The end of a frame makes the visible memory exactly the console's.
+- The console starts at power-on for each emulator. A write changes just the bytes that the memory map puts it in. A bank switch changes one window and no stored byte.
+- A write or a bank switch changes nothing that a tool can see. The end of a frame makes the visible memory exactly the console's, and leaves the console alone.
 - A watch's first reading, and each one that a frame reports, is what a fresh walk of its chain finds in the last finished frame.
-- A frame gives each tool exactly the readings that changed, in one message, unless its outbox is marked as overflowed. After that the outbox takes nothing more.
+- A frame gives each tool exactly the readings that changed, in one message.
 - A report is never one that was already true a frame earlier, so a chain is reported as broken once until it recovers.
-- A tool that joins, watches, unwatches or leaves doesn't change the memory or any other tool.
-- Parsing a line and changing the hub's state can't panic, apart from two checks at run time: that a connected tool is still in the hub's table, and that the count of tools so far fits in 56 bits.
+- A watch is accepted and kept unless its name is taken or it would pass a limit. `unwatch` removes just that watch. Each request gets one reply, and one that's refused is given the right reason and changes no watch.
+- Each of those messages goes at the end of the tool's outbox, unless it would pass the limit above. Then the outbox is marked as overflowed, and takes nothing more. Handing it over gives the connection all of its messages and that mark, empties it, and leaves the watches alone.
+- An emulator is let in exactly when the hub has none. When one comes or goes, every tool keeps its watches and their readings, and is given a message that says so.
+- A tool is let in exactly when the hub has fewer than 64. One that joins, watches, unwatches or leaves doesn't change the memory or any other tool.
+
+Beyond the hub's state:
+
+- A connection writes, switches banks or ends a frame only if it was let in as the emulator. It makes requests and takes messages only as the tool that it joined as, and takes none after an overflow.
+- Parsing a line and changing the hub's state can't panic, apart from the two checks below.
+
+## What's checked at run time
+
+That a connected tool is still in the hub's table, and that the count of tools so far fits in 56 bits. A failure of either could end the process.
 
 ## What's only tested
 
-- The steps that the proofs share with the code: where a write lands among the banks, following one pointer, and turning bytes into words and bit fields.
-- Reading and writing the protocol's lines, which requests are accepted, and the limits, including that an outbox only overflows when it's full.
-- The connections: that messages arrive in order, that a stalled tool is told and holds nobody up, that there's one emulator at a time, and that watches outlive it while its unfinished frame doesn't.
+- That a line is parsed as the protocol says, and that a message is written as it says.
+- That a connection passes on each line that it reads, and sends every message that it takes, promptly and in order.
+- That however a connection ends, it frees its own place and no other.
+- That a stalled tool is told and holds nobody up.
+- The limit on a line's size, the 60 s timeouts, and shutting down.
 
-The tests compare the hub with a plain model on random games, run the whole server on a simulated network, and run the built program at its limits.
+The tests compare the hub with a plain model on random games, with signed words, bit fields, arrays of up to 600 items and chains of up to 16 pointers. They also run the whole server on a simulated network, and the built program at its limits. The figures for time and memory were measured by hand, and nothing checks them.
