@@ -32,6 +32,7 @@ pub fn Query.walk(self, memory: Snapshot) -> Walk {
 
     spans.push(Span { start: target, size: pointer_size })
     target = follow(memory, target, offset) else {
+      // No later hop can mend the chain, so the walk depends on nothing past this pointer.
       proof stays_broken(@chain, memory, hop + 1, @chain.offsets.size)
       return Walk { reading: :broken, spans }
     }
