@@ -118,8 +118,8 @@ These proofs begin where a line has been parsed, and stop where a tool's message
 - A frame gives each tool exactly the readings that changed, in one message.
 - A report is never one that was already true a frame earlier, so a chain is reported as broken once until it recovers.
 - A watch is accepted and kept unless its name is taken or it would pass a limit. `unwatch` removes just that watch. Each request gets one reply, and one that's refused is given the right reason and changes no watch.
-- Each of those messages goes at the end of the tool's outbox, unless it would pass the limit above. Then the outbox is marked as overflowed, and takes nothing more. Handing it over gives the connection all of its messages and that mark, empties it, and leaves the watches alone.
 - An emulator is let in exactly when the hub has none. When one comes or goes, every tool keeps its watches and their readings, and is given a message that says so.
+- Each of those messages goes at the end of the tool's outbox, unless it would pass the limit above. Then the outbox is marked as overflowed, and takes nothing more. Handing it over gives the connection all of its messages and that mark, empties it, and leaves the watches alone.
 - A tool is let in exactly when the hub has fewer than 64. One that joins, watches, unwatches or leaves doesn't change the memory or any other tool.
 
 Beyond the hub's state:
