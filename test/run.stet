@@ -8,6 +8,7 @@ import server/listener { Connection }
 const tool_count = 64
 const watch_count = 1024
 const timeout = 60s
+const max_line_size = 1 << 20
 
 fn main() {
   program = Env.get("PROGRAM") else panic("PROGRAM isn't set")
@@ -19,6 +20,7 @@ fn main() {
 
   var game = connect(port, "publish", "ok")
   burst_of_frames(game.socket, port)
+  slow_tool(edit game.connection, port)
   fullest_hub(edit game.connection, port)
 
   if exec.stop(server, :term, 10s) is not :exited(0) { panic("the hub didn't stop cleanly") }
@@ -44,7 +46,45 @@ fn burst_of_frames(game: net.Conn, port: net.Port) {
     () => game.add(frames.bytes),
   )
   Console.print("{frame_count} small frames took {Clock.monotonic() - started}")
-  while stalled.connection.read_line(1 << 20) != "error too_slow" {}
+  while stalled.connection.read_line(max_line_size) != "error too_slow" {}
+}
+
+// A tool that has fallen too far behind doesn't know it yet, so it goes on making requests. Only
+// real sockets show what that does to the frames that are still on their way to it.
+fn slow_tool(edit game: Connection, port: net.Port) {
+  var tool = connect(port, "subscribe", "online")
+  tool.connection.send("watch ram u8[0x6000] 0x2000\n")
+  _ = tool.connection.read_line(max_line_size)
+  play(edit game, port, 200)
+
+  zeros = " 0".repeat(0x5FFF)
+  var heard = 0
+  loop {
+    // An outbox holds 42 of these frames, so from then on the hub may have sent its last line.
+    if heard >= 42 and heard % 3 == 0 {
+      _ = tasks.sleep(3s)
+      tool.connection.send("unwatch ram\n")
+      tool.connection.flush()
+    }
+
+    _ = tasks.sleep(50ms)  // The system would give a fast reader room for all of its frames.
+    line = tool.connection.read_line(max_line_size).utf8_lossy()
+    if line == "error too_slow" and heard >= 42 { break }
+    if line != "frame {heard}" { panic("expected frame {heard}, but got {line}") }
+    hear(edit tool.connection, ["value ram {heard}{zeros}", "end"])
+    heard += 1
+  }
+}
+
+// Counts up from zero at 0x2000, a frame at a time, and returns once the hub has seen them all.
+fn play(edit game: Connection, port: net.Port, frame_count: Int) {
+  var witness = connect(port, "subscribe", "online")
+  witness.connection.send("watch count u8 0x2000\n")
+  _ = witness.connection.read_line(max_line_size)
+  for n in 0..frame_count {
+    game.send("write 0x2000 {n.hex(2)}\nframe {n}\n")
+    hear(edit witness.connection, ["frame {n}", "value count {n}", "end"])
+  }
 }
 
 // Every tool has all the watches and bytes that it may, with the longest names and chains. Each
@@ -98,7 +138,7 @@ fn connect(port: net.Port, greeting: Str, reply: Str) -> Client {
 
 fn hear(edit connection: Connection, lines: [Str]) {
   for expected in lines {
-    line = connection.read_line(1024).utf8_lossy()
+    line = connection.read_line(max_line_size).utf8_lossy()
     if line != expected { panic("expected {expected}, but got {line}") }
   }
 }
