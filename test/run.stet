@@ -20,7 +20,7 @@ fn main() {
 
   var game = connect(port, "publish", "ok")
   burst_of_frames(game.socket, port)
-  slow_tool(edit game.connection, port)
+  for dismissal in Dismissal.all { dismissed_tool(edit game.connection, port, dismissal) }
   fullest_hub(edit game.connection, port)
 
   if exec.stop(server, :term, 10s) is not :exited(0) { panic("the hub didn't stop cleanly") }
@@ -49,19 +49,31 @@ fn burst_of_frames(game: net.Conn, port: net.Port) {
   while stalled.connection.read_line(max_line_size) != "error too_slow" {}
 }
 
-// A tool that has fallen too far behind doesn't know it yet, so it goes on making requests. Only
-// real sockets show what that does to the frames that are still on their way to it.
-fn slow_tool(edit game: Connection, port: net.Port) {
+// Each error with which the hub ends a tool's connection. An outbox holds 42 of these frames.
+table Dismissal | frames_played: Int | frames_owed: Int {
+  too_slow      | 200                | 42
+  bad_command   | 5                  | 5
+  too_long      | 5                  | 5
+}
+
+// A tool that's behind doesn't know yet that it has been dismissed, so it goes on making requests.
+// It still gets whole frames, all that it's owed, and then the reason. Only real sockets show this.
+fn dismissed_tool(edit game: Connection, port: net.Port, dismissal: Dismissal) {
   var tool = connect(port, "subscribe", "online")
   tool.connection.send("watch ram u8[0x6000] 0x2000\n")
   _ = tool.connection.read_line(max_line_size)
-  play(edit game, port, 200)
+  play(edit game, port, dismissal.frames_played)
+  match dismissal {
+    :too_slow => {}
+    :bad_command => tool.connection.send("wacth\n")
+    :too_long => tool.connection.send("{"a".repeat(20_000)}\n")
+  }
 
   zeros = " 0".repeat(0x5FFF)
   var heard = 0
   loop {
-    // An outbox holds 42 of these frames, so from then on the hub may have sent its last line.
-    if heard >= 42 and heard % 3 == 0 {
+    // Near the end, the hub may have sent its last line. So this is when the tool dawdles.
+    if heard >= dismissal.frames_owed - 5 and heard % 3 == 0 {
       _ = tasks.sleep(3s)
       tool.connection.send("unwatch ram\n")
       tool.connection.flush()
@@ -69,7 +81,7 @@ fn slow_tool(edit game: Connection, port: net.Port) {
 
     _ = tasks.sleep(50ms)  // The system would give a fast reader room for all of its frames.
     line = tool.connection.read_line(max_line_size).utf8_lossy()
-    if line == "error too_slow" and heard >= 42 { break }
+    if line == "error {dismissal.name}" and heard >= dismissal.frames_owed { break }
     if line != "frame {heard}" { panic("expected frame {heard}, but got {line}") }
     hear(edit tool.connection, ["value ram {heard}{zeros}", "end"])
     heard += 1
