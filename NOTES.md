@@ -25,3 +25,4 @@
 - A bit field is broken unless its whole word is in valid memory.
 - Once a client has sent its first line it may be silent for ever, but it's dropped after 60 s of silence before that or partway through a line.
 - A tool that reads nothing for 60 s while the hub is waiting to write to it is disconnected, with no last message.
+- After `error too_slow`, `bad_command` or `too_long`, a tool's place is free and the hub sends nothing more. The tool has 5 minutes to read that far, and whatever it sends meanwhile is ignored. It may have less if the hub runs out of connections.

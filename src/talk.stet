@@ -7,6 +7,7 @@ import ./machine { bank_size }
 import ./parse
 
 const max_line_size = 2 * bank_size + 64  // enough to write a whole bank, in hexadecimal
+const catch_up_time = 5m                  // for a dismissed tool to read what it has been sent
 const outboxes_changed = tasks.Notify.new()
 
 pub const options: listener.Options = listener.Options {
@@ -36,6 +37,9 @@ unique type Attachment {} cleanup detach_emulator()
 
 // In the same way, a tool's watches end with its connection.
 unique type Subscription { id: ToolId } cleanup SharedHub.remove_tool(id)
+
+// Why the hub ends a tool's connection.
+type Dismissal = too_slow | bad_command | too_long
 
 pub fn handle_connection(edit connection: Connection) {
   // Only a client that was let in as the emulator can change the memory or end a frame.
@@ -91,26 +95,48 @@ fn detach_emulator() {
 
 fn serve_tool(edit connection: Connection) {
   id = SharedHub.add_tool() else return connection.send("error full\n")
+  reason = serve_subscription(edit connection, id) catch :too_long { :too_long }
+  dismiss(edit connection, reason)
+}
+
+// Returns when the tool has to go.
+fn serve_subscription(edit connection: Connection, id: ToolId) -> Dismissal {
   _subscription = Subscription { id }
   connection.idle_timeout = forever  // A tool may only listen.
   loop {
     outbox = SharedHub.take_outbox(id)
     for message in outbox.messages { connection.send(message.lines()) }
-    if outbox.has_overflowed { return connection.send("error too_slow\n") }
+    if outbox.has_overflowed { return :too_slow }
 
     connection.mark_idle()
     line = connection.read_line_or(max_line_size, outboxes_changed, () => SharedHub.has_output(id))
       else continue
     request = parse.request(line.utf8_lossy()) catch mistake {
-      connection.send("error {mistake.name}\n")
-
       // If it isn't even a command, the client may be speaking some other protocol.
-      if mistake is :bad_command { return }
+      if mistake is :bad_command { return :bad_command }
+      connection.send("error {mistake.name}\n")
       continue
     }
 
     SharedHub.answer(id, request)
   }
+}
+
+// A tool that's behind may go on making requests until it has read this far. If one reached a
+// closed socket, the system would drop all that's still on its way to the tool, so they're read and
+// ignored. A long `close_wait` would do that too, but would hide its errors from an emulator that
+// only writes.
+fn dismiss(edit connection: Connection, reason: Dismissal) {
+  connection.send("error {reason.name}\n")
+  connection.flush()
+  Net.shutdown(connection.socket)
+  connection.evict_when_full = :any_idle
+  tasks.limit_waits(catch_up_time, () => {
+    loop {
+      connection.mark_idle()
+      _ = connection.read_some(max_line_size)
+    }
+  })
 }
 
 // The listener calls this whenever a connection ends, unless handle_connection returned normally.
