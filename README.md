@@ -124,7 +124,7 @@ These proofs begin where a line has been parsed, and stop where a tool's message
 
 Beyond the hub's state:
 
-- A connection writes, switches banks or ends a frame only if it was let in as the emulator. It makes requests and takes messages only as the tool that it joined as, and takes none after an overflow.
+- A connection writes, switches banks or ends a frame only if it was let in as the emulator. It makes requests and takes messages only as the tool that it joined as, and takes none after an overflow. It does none of these once it has given up its place.
 - Parsing a line and changing the hub's state can't panic, apart from the two checks below.
 
 ## What's checked at run time

@@ -46,9 +46,18 @@ pub fn handle_connection(edit connection: Connection) {
   claim before SharedHub.apply(_) { SharedHub.attach_emulator returned true }
   claim before SharedHub.end_frame(_) { SharedHub.attach_emulator returned true }
 
+  // It stops once it has given up its place, which the next emulator may have by then.
+  claim before SharedHub.apply(_) { SharedHub.detach_emulator never called }
+  claim before SharedHub.end_frame(_) { SharedHub.detach_emulator never called }
+
   // A tool makes requests and takes messages only under the id that it was given.
   claim before SharedHub.answer(id, _) { last SharedHub.add_tool returned given and given == id }
   claim before SharedHub.take_outbox(id) { last SharedHub.add_tool returned given and given == id }
+
+  // It stops once it has left the hub's table, since a missing tool would end the process.
+  claim before SharedHub.answer(_, _) { SharedHub.remove_tool never called }
+  claim before SharedHub.has_output(_) { SharedHub.remove_tool never called }
+  claim before SharedHub.take_outbox(_) { SharedHub.remove_tool never called }
 
   // Taking an outbox clears its mark, so another one would have frames from after the gap.
   claim before SharedHub.take_outbox(_) {
