@@ -68,6 +68,8 @@ Clients send lines of text over TCP. A number is decimal, or hexadecimal after `
 
 Only `publish` has a reply. To load a saved state, switch each bank in and write it, all in one frame.
 
+Read the `ok`, or frames that are on their way when you close may be lost. An emulator keeps its place until the hub has worked through all that it sent. So to restart without an `error busy`, shut down your sending side, and wait for the hub to close the connection.
+
 ### A tool
 
 | Line | Reply |

@@ -18,6 +18,9 @@ fn main() {
     else panic("the hub didn't start")
   if Exec.stream(server, :output)?.next() is none { panic("the hub didn't start") }
 
+  second_hub(command)
+  relay_of_emulators(port)
+
   var game = connect(port, "publish", "ok")
   burst_of_frames(game.socket, port)
   for dismissal in Dismissal.all { dismissed_tool(edit game.connection, port, dismissal) }
@@ -26,14 +29,44 @@ fn main() {
   if exec.stop(server, :term, 10s) is not :exited(0) { panic("the hub didn't stop cleanly") }
 }
 
+fn second_hub(command: exec.Command) {
+  if exec.run(command, timeout: timeout).code() != 1 {
+    panic("a hub that can't listen didn't fail")
+  }
+}
+
+// An emulator that ends its side and waits for the hub's end loses no frame, and the next is let
+// in.
+fn relay_of_emulators(port: net.Port) {
+  var tool = connect(port, "subscribe", "offline")
+  tool.connection.send("watch count u8 0x2000\n")
+  hear(edit tool.connection, ["broken count"])
+  for _ in 0..10 {
+    var game = connect(port, "publish", "ok")
+    for n in 0..20 { game.connection.send("write 0x2000 {n.hex(2)}\nframe {n}\n") }
+    game.connection.flush()
+    Net.shutdown(game.socket)
+    if game.socket.next() is not none { panic("the hub answered a frame") }
+  }
+
+  for _ in 0..10 {
+    hear(edit tool.connection, ["online"])
+    for n in 0..20 {
+      hear(edit tool.connection, ["frame {n}", "value count {n}", "end"])
+    }
+
+    hear(edit tool.connection, ["offline"])
+  }
+}
+
 // A tool that keeps reading gets every frame of a fast-forward, while one that doesn't is dropped.
 fn burst_of_frames(game: net.Conn, port: net.Port) {
   frame_count = 5000
   var reader = connect(port, "subscribe", "online"), stalled = connect(port, "subscribe", "online")
   reader.connection.send("watch timer u8 0x2000\n")
-  hear(edit reader.connection, ["broken timer"])
+  hear(edit reader.connection, ["value timer 19"])  // The last emulator's last frame still stands.
   stalled.connection.send("watch ram u8[0x6000] 0x2000\n")
-  hear(edit stalled.connection, ["broken ram"])
+  hear(edit stalled.connection, ["value ram 19{" 0".repeat(0x5FFF)}"])
 
   started = Clock.monotonic()
   frames = List.filled_by(frame_count, n => "write 0x2000 {(n % 256).hex(2)}\nframe {n}\n").join("")
