@@ -104,7 +104,7 @@ There's room for 64 tools, and the next gets `error full`. Each may have 1,024 w
 
 The messages that wait for a tool may count for up to 8 MiB. That estimates the hub's memory, and isn't the size of their text: each message counts 128 bytes, each reading in a frame 128 more, and each number 8. So there's room for 31,775 frames that change one number (about 0.8 MiB of text), or 42 that change a `u8` array of all work RAM (about 2 MiB, if it's mostly zeros). What the hub has already taken out to send isn't counted. A tool that falls further behind gets the whole frames that fitted, then `error too_slow`, and is disconnected.
 
-In one measurement, a frame that changed 200 chains and a 1 KiB map for each of 8 tools reached them all in 2 ms. The largest frame that the limits allow took 0.8 s, and 63 stalled tools with the most watches took the hub to 650 MB.
+In one measurement, a frame that changed 200 chains and a 1 KiB map for each of 8 tools reached them all in 2 ms. The largest frame that the limits allow took 0.8 s, and 63 tools that stalled, read a little and stalled again took the hub to 1.4 GB. If it has less memory than its stalled tools need, it drops the emulator.
 
 ## How it works
 
@@ -112,7 +112,7 @@ In one measurement, a frame that changed 200 chains and a 1 KiB map for each of 
 
 ## What's proved
 
-These proofs begin where a line has been parsed, and stop where a tool's messages are handed to its connection. They state the memory map, pointers, words, bit fields and limits apart from the code that implements them.
+These proofs begin where a connection hands the hub a parsed line, and stop where the hub hands a connection its tool's messages. They state the memory map, pointers, words, bit fields and limits apart from the code that implements them.
 
 - The console starts at power-on for each emulator. A write changes just the bytes that the memory map puts it in. A bank switch changes one window and no stored byte.
 - A write or a bank switch changes nothing that a tool can see. The end of a frame makes the visible memory exactly the console's, and leaves the console alone.
@@ -136,9 +136,10 @@ That a connected tool is still in the hub's table, and that the count of tools s
 ## What's only tested
 
 - That a line is parsed as the protocol says, and that a message is written as it says.
-- That a connection passes on each line that it reads, and sends every message that it takes, promptly and in order.
+- That a connection passes on each line that it reads and nothing else, so that a frame ends only when the emulator says so.
+- That it sends every message that it takes, promptly and in order.
 - That however a connection ends, it frees its own place and no other.
-- That a stalled tool is told and holds nobody up.
+- That a stalled tool holds nobody up, and that a tool that's behind gets its frames and its last error even if it goes on making requests.
 - The limit on a line's size, the 60 s timeouts, and shutting down.
 
-The tests compare the hub with a plain model on random games, with signed words, bit fields, arrays of up to 600 items and chains of up to 16 pointers. They also run the whole server on a simulated network, and the built program at its limits. The figures for time and memory were measured by hand, and nothing checks them.
+The tests compare the hub with a plain model on random games, with signed words, bit fields, arrays of up to 600 items and chains of up to 16 pointers. They also run the whole server on a simulated network, and the built program at its limits. The figures for time and memory were measured by hand, and nothing checks them. Nor does anything check the 5 minutes that a disconnected tool has to catch up, or the `error full` that any client gets if the hub runs out of file descriptors.
