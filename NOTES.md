@@ -1,20 +1,15 @@
 # Notes
 
 ## Open questions
-- **Who may connect?** SPEC.md has no sign-in, so the hub listens only on the loopback address, and any program on that machine may publish or watch. Tools on other machines would need tokens.
-- **What does the console look like?** SPEC.md leaves it to be invented, along with the protocol. README.md gives both.
-- **What should a tool that can't keep up get?** Skipping frames could hide the one that a timer was waiting for, so such a tool is told and disconnected. How far it may fall behind is counted in the hub's memory and not in text, since memory is what the limit protects.
-- **Must the hub fit in less than 1.4 GB?** Each tool has its own limit, and there's none for all of them together. With 256 MB, 63 stalled tools got the emulator dropped, against rule 5. A shared limit would drop tools instead, sooner than README.md says.
 - **Should a new emulator replace the old one?** Now it's refused, even if the old one has hung, or has closed while the hub is still reading its last frames. Replacing it would make every restart work, but let a second emulator cut off a running game.
 - **May an emulator pause partway through a line?** Now it's dropped after 60 s, which one that buffers its output could meet at a breakpoint. Waiting for ever would let a stuck one keep the place.
-- **Should a new emulator's arrival break every watch?** Now the last game's values stand after `online`, even for a new watch, until the new game's first frame ends.
 
 ## Rules that must always hold
 1. I only see values as they stood at the end of a frame, and never half of one.
 2. Every value that I'm sent is what a fresh walk of my pointer chain would find, however the game has moved its objects or switched its banks.
 3. I never miss a change without being told, and I'm not sent a value that hasn't changed.
 4. When my chain leaves valid memory I'm told once that it's broken, and then nothing until it recovers.
-5. Another tool can't touch my watches, and one that stalls holds up neither me nor the game.
+5. Another tool can't touch my watches, and one that stalls holds up neither me nor the game. This assumes that the hub has the memory that README.md gives.
 6. Nothing that a game or a tool sends can crash the hub.
 
 ## Other rules
@@ -29,5 +24,6 @@
 - A bit field is broken unless its whole word is in valid memory.
 - Once a client has sent its first line it may be silent for ever, but it's dropped after 60 s of silence before that or partway through a line.
 - A tool that reads nothing for 60 s while the hub is waiting to write to it is disconnected, with no last message and perhaps partway through a line. So may one that reads under about 6 KB a second, since the system reports progress in large steps.
+- Each tool has its own limit on memory, and tools share none.
 - A tool that shuts down its sending side gets its replies and is then disconnected.
 - After `error too_slow`, `bad_command` or `too_long`, a tool's place is free and the hub sends nothing more. The tool has 5 minutes to read that far, and whatever it sends meanwhile is ignored. It may have less if the hub runs out of connections.

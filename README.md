@@ -80,6 +80,8 @@ Read the `ok`, or frames that are on their way when you close may be lost. An em
 
 When a frame changes any of its watches, the tool gets `frame NUMBER`, a `value` or `broken` line for each one that changed, and `end`.
 
+`online` changes no value. The last game's values stand, even for a new watch, until the new game's first frame ends.
+
 A name has up to 64 letters, digits, `_`, `.` and `-`, and is private to its connection.
 
 | Shape | Meaning |
