@@ -26,6 +26,13 @@ fn send_last(connection: Str, bytes: [u8]) -> Text {
   reply.bytes().utf8_lossy()
 }
 
+// Leaves "tool" watching hp, and "game" let in as the emulator, before its first frame.
+fn start_game() {
+  expect send("tool", "subscribe\nwatch hp u16 0x2000\n") == "offline\nbroken hp\n"
+  expect send("game", "publish\n") == "ok\n"
+  expect receive("tool") == "online\n"
+}
+
 test "a client has to begin by saying what it is" {
   with_server(() => {
     expect send_last("stranger", "hello\npublish\n") == "error bad_command\n"
@@ -177,6 +184,28 @@ test "a paused game and a silent tool stay connected" {
     expect send("tool", "subscribe\nwatch x u8 0x2000\n") == "online\nbroken x\n"
     wait(2h, jumps: 10)
     expect play("frame 1\n") == "frame 1\nvalue x 0\nend\n"
+  })
+}
+
+test "a game that stops at a breakpoint partway through a line goes on an hour later" {
+  with_server(() => {
+    start_game()
+    expect play("write 0x2000 6400\nframe 1\nwrite 0x2000 63") == "frame 1\nvalue hp 100\nend\n"
+    wait(1h, jumps: 10)
+    expect receive("tool") == ""
+    expect play("01\nframe 2\n") == "frame 2\nvalue hp 355\nend\n"
+  })
+}
+
+test "a game that's closed at a breakpoint loses its half line, and frees its place" {
+  with_server(() => {
+    start_game()
+    expect play("write 0x2000 6400\nframe 1") == ""
+    wait(10m)
+    expect receive("tool") == ""
+    close("game")
+    expect receive("tool") == "offline\n"
+    expect send("next", "publish\n") == "ok\n"
   })
 }
 
