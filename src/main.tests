@@ -1,10 +1,29 @@
 // These tests run the real main on a simulated network and clock.
 import tasks
+import server/listener
 import server/scenarios { checkpoint, close, send_sigterm, wait, write_bytes, write_bytes_until }
 
 with scenarios
 
 fn with_server(scenario: fn()) { scenarios.run(main, settings: ["--port", "8090"], scenario) }
+
+// Like `with_server`, for a hub on a machine that only has room for this many connections.
+fn with_small_server(max_connections: Int, scenario: fn()) {
+  scenarios.run(() => {
+    with SharedHub = Hub() {
+      _ = listener.serve(
+        "127.0.0.1",
+        scenarios.port,
+        listener.Options { ..talk.options, max_connections },
+        _ => {},
+        connection => talk.handle_connection(edit connection),
+        talk.send_goodbye,
+      )
+    }
+
+    0
+  }, scenario)
+}
 
 // Sends text on the named connection, which stays open, and returns what arrives within a second.
 fn send(connection: Str, text: Str) -> Text {
@@ -206,6 +225,58 @@ test "a game that's closed at a breakpoint loses its half line, and frees its pl
     close("game")
     expect receive("tool") == "offline\n"
     expect send("next", "publish\n") == "ok\n"
+  })
+}
+
+test "a game may pause at every byte, for any time, and its tool gets just the same" {
+  pause = each(0s, 61s, 24h * 30)  // The last adds up to 10 years, and `forever` is 31.
+  frames = [
+    ("write 0x2000 0030\nwrite 0x3004 6400\nframe 1\n", "frame 1\nvalue hp 100\nend\n"),
+    (
+      "bank 0 19\r\nwrite 0x8004 6301\r\nwrite 0x2000 0080\r\nframe 20\r\n",
+      "frame 20\nvalue hp 355\nend\n",
+    ),
+    ("bank 0 none\nframe 3\n", "frame 3\nbroken hp\nend\n"),
+  ]
+  with_server(() => {
+    expect send("game", "publish\n") == "ok\n"
+    expect send("tool", "subscribe\nwatch hp u16 [0x2000]+4\n") == "online\nbroken hp\n"
+    for (lines, report) in frames {
+      for at in 0..lines.size {
+        wait(pause, jumps: 2)
+        expect play(lines[at..at + 1]) == if at == lines.size - 1 { report } else { "" }
+      }
+    }
+  })
+}
+
+test "a pause doesn't change how long a game's line may be" {
+  size = each(16_448, 16_449)
+  line = "frame 1".pad_end(size) + each("\n", "\r\n")
+  at = each(1, 16_448)
+  with_server(() => {
+    start_game()
+    expect play(line[..at]) == ""
+    wait(1h, jumps: 2)
+    if size == 16_448 {
+      expect play(line[at..line.size - 1]) == ""
+      wait(1h, jumps: 2)
+      expect play("\n") == "frame 1\nvalue hp 0\nend\n"
+    } else {
+      expect send_last("game", line[at..]) == "error too_long\n"
+      expect receive("tool") == "offline\n"
+    }
+  })
+}
+
+test "a paused game isn't dropped to make room, when the hub has run out of connections" {
+  (before, after) = each(("", "frame 1\n"), ("fra", "me 1\n"))
+  with_small_server(2, () => {
+    start_game()
+    expect play("write 0x2000 07\n" + before) == ""
+    wait(1h, jumps: 10)
+    expect write_bytes("extra", "subscribe\n", 10s).bytes() == "error full\n"
+    expect play(after) == "frame 1\nvalue hp 7\nend\n"
   })
 }
 
