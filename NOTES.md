@@ -2,7 +2,6 @@
 
 ## Open questions
 - **Should a new emulator replace the old one?** Now it's refused, even if the old one has hung, or has closed while the hub is still reading its last frames. Replacing it would make every restart work, but let a second emulator cut off a running game.
-- **May an emulator pause partway through a line?** Now it's dropped after 60 s, which one that buffers its output could meet at a breakpoint. Waiting for ever would let a stuck one keep the place.
 
 ## Rules that must always hold
 1. I only see values as they stood at the end of a frame, and never half of one.
@@ -11,6 +10,7 @@
 4. When my chain leaves valid memory I'm told once that it's broken, and then nothing until it recovers.
 5. Another tool can't touch my watches, and one that stalls holds up neither me nor the game. This assumes that the hub has the memory that README.md gives.
 6. Nothing that a game or a tool sends can crash the hub.
+7. However long my game is paused, and wherever in a line, my tools get just what they'd have got without the pause.
 
 ## Other rules
 - Until the first frame ends there's no valid memory, so a watch that's added then starts out broken.
@@ -22,7 +22,7 @@
 - A frame's changes come in the byte order of their names, and an array is sent whole if any item changed.
 - A watch that could be refused for several reasons gets the first of `name_taken`, `too_many_watches` and `too_many_bytes`.
 - A bit field is broken unless its whole word is in valid memory.
-- Once a client has sent its first line it may be silent for ever, but it's dropped after 60 s of silence before that or partway through a line.
+- A client is dropped after 60 s of silence before the end of its first line, and so is a tool partway through any line. Between lines, a tool may be silent for ever.
 - A tool that reads nothing for 60 s while the hub is waiting to write to it is disconnected, with no last message and perhaps partway through a line. So may one that reads under about 6 KB a second, since the system reports progress in large steps.
 - Each tool has its own limit on memory, and tools share none.
 - A tool that shuts down its sending side gets its replies and is then disconnected.

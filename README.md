@@ -66,7 +66,7 @@ Clients send lines of text over TCP. A number is decimal, or hexadecimal after `
 | `bank WINDOW BANK` | The window now shows this bank, or `none` |
 | `frame NUMBER` | This frame has ended |
 
-Only `publish` has a reply. To load a saved state, switch each bank in and write it, all in one frame.
+Only `publish` has a reply. After its `ok`, an emulator may be silent for ever, even partway through a line, as at a breakpoint. To load a saved state, switch each bank in and write it, all in one frame.
 
 Read the `ok`, or frames that are on their way when you close may be lost. An emulator keeps its place until the hub has worked through all that it sent. So to restart without an `error busy`, shut down your sending side, and wait for the hub to close the connection.
 
@@ -140,6 +140,7 @@ That a connected tool is still in the hub's table, and that the count of tools s
 - That a line is parsed as the protocol says, and that a message is written as it says.
 - That a connection passes on each line that it reads and nothing else, so that a frame ends only when the emulator says so.
 - That it sends every message that it takes, promptly and in order.
+- That a game's pause, at any byte, changes nothing that its tools get.
 - That however a connection ends, it frees its own place and no other.
 - That a stalled tool holds nobody up, and that a tool that's behind gets its frames and its last error even if it goes on making requests.
 - The limit on a line's size, the 60 s timeouts, and shutting down.

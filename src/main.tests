@@ -164,7 +164,7 @@ fn end_connection(connection: Str, ending: Ending) {
 }
 
 test "however an emulator's connection ends, its half frame is dropped and its place is freed" {
-  ending = each(Ending.all)
+  ending = each(Ending.all.filter(way => way != :half_line))  // For an emulator, that's a pause.
   with_server(() => {
     expect send("game", "publish\nbank 0 1\nwrite 0x8000 01\nframe 1\nwrite 0x8000 02\n") == "ok\n"
     expect send("tool", "subscribe\nwatch x u8 0x8000\n") == "online\nvalue x 1\n"
@@ -198,11 +198,12 @@ test "however a tool's connection ends, it frees its own place and no other" {
 }
 
 test "a paused game and a silent tool stay connected" {
+  (before, after) = each(("", "frame 1\n"), ("fra", "me 1\n"))
   with_server(() => {
-    expect send("game", "publish\n") == "ok\n"
+    expect send("game", "publish\n" + before) == "ok\n"
     expect send("tool", "subscribe\nwatch x u8 0x2000\n") == "online\nbroken x\n"
     wait(2h, jumps: 10)
-    expect play("frame 1\n") == "frame 1\nvalue x 0\nend\n"
+    expect play(after) == "frame 1\nvalue x 0\nend\n"
   })
 }
 
@@ -280,9 +281,9 @@ test "a paused game isn't dropped to make room, when the hub has run out of conn
   })
 }
 
-test "a client that says nothing, or stops partway through a line, is dropped after a minute" {
+test "a minute's silence ends a client before its first line, and a tool partway through any" {
   with_server(() => {
-    _ = send("client", each("", "publish\nfra", "subscribe\nwat"))
+    _ = send("client", each("", "publish", "subscribe", "subscribe\nwat"))
     expect not write_bytes("client", "", 55s).is_closed()
     expect write_bytes("client", "", 10s).is_closed()
   })

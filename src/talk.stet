@@ -76,7 +76,10 @@ fn serve_emulator(edit connection: Connection) {
   if not SharedHub.attach_emulator() { return connection.send("error busy\n") }
   _attachment = Attachment {}
   outboxes_changed.wake_all()
-  connection.idle_timeout = forever  // The game may be paused.
+
+  // The game may be paused at any byte, since an emulator may buffer its output.
+  connection.idle_timeout = forever
+  connection.read_timeout = forever
   connection.send("ok\n")
   loop {
     connection.mark_idle()
