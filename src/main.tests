@@ -76,6 +76,19 @@ test "of the emulators that arrive at once, exactly one is let in" {
   })
 }
 
+test "an emulator that closes and reconnects at once is let in, after all of its frames" {
+  with_server(() => {
+    start_game()
+    numbers = List.filled_by(60, index => index + 1)
+    _ = write_bytes("game", numbers.map(n => "write 0x2000 {n.hex(2)}\nframe {n}\n").join(""), 0s)
+    close("game")
+    expect send("game", "publish\n") == "ok\n"
+    expect receive("tool")
+      == numbers.map(n => "frame {n}\nvalue hp {n}\nend\n").join("") + "offline\nonline\n"
+    expect play("frame 1\n") == "frame 1\nvalue hp 0\nend\n"
+  })
+}
+
 test "an emulator gets no replies, until a bad line ends its connection" {
   with_server(() => {
     whole_bank = "write 0x8000 {"ab".repeat(0x2000)}\n"

@@ -20,6 +20,7 @@ fn main() {
 
   second_hub(command)
   relay_of_emulators(port)
+  quick_restarts(port)
 
   var game = connect(port, "publish", "ok")
   burst_of_frames(game.socket, port)
@@ -59,14 +60,36 @@ fn relay_of_emulators(port: net.Port) {
   }
 }
 
+// An emulator that closes and reconnects at once is let in, and loses no frame, though the hub is
+// still working through them when it comes back.
+fn quick_restarts(port: net.Port) {
+  zeros = " 0".repeat(1023)
+  var tool = connect(port, "subscribe", "offline")
+  tool.connection.send("watch map u8[1024] 0x2000\n")
+  hear(edit tool.connection, ["value map 19{zeros}"])
+  for _ in 0..10 {
+    var game = connect(port, "publish", "ok")
+    game.socket.add(List.filled_by(60, n => "write 0x2000 {n.hex(2)}\nframe {n}\n").join(""))
+  }
+
+  for _ in 0..10 {
+    hear(edit tool.connection, ["online"])
+    for n in 0..60 {
+      hear(edit tool.connection, ["frame {n}", "value map {n}{zeros}", "end"])
+    }
+
+    hear(edit tool.connection, ["offline"])
+  }
+}
+
 // A tool that keeps reading gets every frame of a fast-forward, while one that doesn't is dropped.
 fn burst_of_frames(game: net.Conn, port: net.Port) {
   frame_count = 5000
   var reader = connect(port, "subscribe", "online"), stalled = connect(port, "subscribe", "online")
   reader.connection.send("watch timer u8 0x2000\n")
-  hear(edit reader.connection, ["value timer 19"])  // The last emulator's last frame still stands.
+  hear(edit reader.connection, ["value timer 59"])  // The last emulator's last frame still stands.
   stalled.connection.send("watch ram u8[0x6000] 0x2000\n")
-  hear(edit stalled.connection, ["value ram 19{" 0".repeat(0x5FFF)}"])
+  hear(edit stalled.connection, ["value ram 59{" 0".repeat(0x5FFF)}"])
 
   started = Clock.monotonic()
   frames = List.filled_by(frame_count, n => "write 0x2000 {(n % 256).hex(2)}\nframe {n}\n").join("")
