@@ -1,4 +1,5 @@
 // These tests run the real main on a simulated network and clock.
+import net
 import tasks
 import server/listener
 import server/scenarios { checkpoint, close, send_sigterm, wait, write_bytes, write_bytes_until }
@@ -86,6 +87,67 @@ test "an emulator that closes and reconnects at once is let in, after all of its
     expect receive("tool")
       == numbers.map(n => "frame {n}\nvalue hp {n}\nend\n").join("") + "offline\nonline\n"
     expect play("frame 1\n") == "frame 1\nvalue hp 0\nend\n"
+  })
+}
+
+type Seconds = Int where 1 <= it <= 8
+
+// An emulator that publishes after `arrival`, and if it's let in, leaves after `stay`.
+data Visit { arrival: Seconds, stay: Seconds, exit: Exit }
+type Visits = List<Visit> where it.size <= 6
+
+table Exit    | last_words: Str {
+  after_frame | ""
+  mid_frame   | "write 0x2001 FF\n"
+  mid_line    | "write 0x2001 FF\nframe 9"
+  bad_line    | "nonsense\nwrite 0x2001 FF\nframe 9\n"
+}
+
+// What became of a visit, with its times in tenths of a second.
+data Outcome { id: Int, is_let_in: Bool, asked: Int, answered: Int, left: Int }
+
+// The emulator sends one frame behind its `publish`, and another just as it leaves.
+fn Visit.run(self, id: Int, start: MonotonicTime) -> Outcome {
+  _ = tasks.sleep(1s * @arrival)
+  socket = net.connect("127.0.0.1", scenarios.port)
+  socket.add("publish\nwrite 0x2000 0{id}\nframe 1\n")
+  asked = tenths_since(start)
+  reply = (socket.next() else []).utf8_lossy()
+  answered = tenths_since(start)
+  if reply == "ok\n" {
+    _ = tasks.sleep(1s * @stay)
+    socket.add("write 0x2000 1{id}\nframe 2\n{@exit.last_words}")
+  } else {
+    expect reply == "error busy\n" and socket.next() is none
+  }
+
+  Outcome { id, is_let_in: reply == "ok\n", asked, answered, left: tenths_since(start) }
+}
+
+fn tenths_since(start: MonotonicTime) -> Int { (Clock.monotonic() - start).ms() / 100 }
+
+test "emulators take turns, and one is refused only after 5 s with no free place" (visits: Visits) {
+  with_server(() => {
+    expect send("tool", "subscribe\nwatch hp u16 0x2000\n") == "offline\nbroken hp\n"
+    start = Clock.monotonic()
+    outcomes = tasks.map_index(visits.size, id => visits[id].run(id, start))
+    turns = outcomes.filter(outcome => outcome.is_let_in).sorted_by(turn => turn.answered)
+    for index in 1..turns.size { expect turns[index - 1].left <= turns[index].answered }
+    for outcome in outcomes {
+      waited = outcome.answered - outcome.asked
+      if outcome.is_let_in { expect waited <= 50 } else { expect waited == 50 }
+      for time in outcome.asked..outcome.answered {
+        expect turns.any(turn => turn.answered <= time < turn.left)
+      }
+    }
+
+    var told = ""
+    for turn in turns {
+      told.add("online\nframe 1\nvalue hp {turn.id}\nend\n")
+      told.add("frame 2\nvalue hp {0x10 + turn.id}\nend\noffline\n")
+    }
+
+    expect receive("tool") == told
   })
 }
 
