@@ -1,7 +1,7 @@
 # Notes
 
 ## Open questions
-- **Should a new emulator replace the old one?** Now it's refused, even if the old one has hung, or has closed while the hub is still reading its last frames. Replacing it would make every restart work, but let a second emulator cut off a running game.
+None.
 
 ## Rules that must always hold
 1. I only see values as they stood at the end of a frame, and never half of one.
@@ -11,10 +11,13 @@
 5. Another tool can't touch my watches, and one that stalls holds up neither me nor the game. This assumes that the hub has the memory that README.md gives.
 6. Nothing that a game or a tool sends can crash the hub.
 7. However long my game is paused, and wherever in a line, my tools get just what they'd have got without the pause.
+8. Only one emulator writes to the console at a time, and a new one never costs my tools a frame that the old one finished.
 
 ## Other rules
 - Until the first frame ends there's no valid memory, so a watch that's added then starts out broken.
 - When the emulator leaves, watches stay, and its last finished frame stands until the next emulator finishes one. Its unfinished frame is dropped.
+- An emulator that hangs up while its `publish` is waiting may still be let in, since it looks like one that has only shut down its sending side. Its lines then count, and it leaves.
+- A waiting `publish` takes up one of the hub's connections. If the hub is told to shut down, it gets `error busy` early.
 - Frame numbers are the emulator's own. They may repeat or go back, as after a rewind.
 - Bytes that are written outside valid memory are lost without an error, as on the hardware.
 - If one write reaches the same byte of a bank through two windows, the later byte stays.

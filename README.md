@@ -61,14 +61,16 @@ Clients send lines of text over TCP. A number is decimal, or hexadecimal after `
 
 | Line | Meaning |
 |-|-|
-| `publish` | The first line, which puts the console at power-on. The reply is `ok`, or `error busy` if there's an emulator already |
+| `publish` | The first line, which puts the console at power-on. The reply is `ok`, or `error busy` if another emulator still has the place after 5 s |
 | `write ADDRESS HEX` | The game wrote these bytes, through the banks that are switched in now |
 | `bank WINDOW BANK` | The window now shows this bank, or `none` |
 | `frame NUMBER` | This frame has ended |
 
 Only `publish` has a reply. After its `ok`, an emulator may be silent for ever, even partway through a line, as at a breakpoint. To load a saved state, switch each bank in and write it, all in one frame.
 
-Read the `ok`, or frames that are on their way when you close may be lost. An emulator keeps its place until the hub has worked through all that it sent. So to restart without an `error busy`, shut down your sending side, and wait for the hub to close the connection.
+Read the `ok`, or frames that are on their way when you close may be lost. An emulator keeps its place until the hub has worked through all that it sent. A `publish` that finds the place taken waits for up to 5 s, and gets `ok` as soon as it's free. If several are waiting, any one of them gets it, and the others wait on. Lines sent behind a waiting `publish` count only if it's let in, and tools hear nothing until then.
+
+So to restart, just close and reconnect. If you may be more than 5 s ahead of the hub, first shut down your sending side, and wait for the hub to close the connection.
 
 ### A tool
 
@@ -142,7 +144,8 @@ That a connected tool is still in the hub's table, and that the count of tools s
 - That it sends every message that it takes, promptly and in order.
 - That a game's pause, at any byte, changes nothing that its tools get.
 - That however a connection ends, it frees its own place and no other.
+- That a waiting `publish` gets `ok` as soon as the place is free, or else `error busy` after 5 s. That it holds nobody up, and costs the last emulator none of its frames.
 - That a stalled tool holds nobody up, and that a tool that's behind gets its frames and its last error even if it goes on making requests.
 - The limit on a line's size, the 60 s timeouts, and shutting down.
 
-The tests compare the hub with a plain model on random games, with signed words, bit fields, arrays of up to 600 items and chains of up to 16 pointers. They also run the whole server on a simulated network, and the built program at its limits. The figures for time and memory were measured by hand, and nothing checks them. Nor does anything check the 5 minutes that a disconnected tool has to catch up, or the `error full` that any client gets if the hub runs out of file descriptors.
+The tests compare the hub with a plain model on random games, with signed words, bit fields, arrays of up to 600 items and chains of up to 16 pointers. They also run the whole server on a simulated network, with emulators that come and go at random times, and the built program at its limits. The figures for time and memory were measured by hand, and nothing checks them. Nor does anything check the 5 minutes that a disconnected tool has to catch up, or the `error full` that any client gets if the hub runs out of file descriptors.

@@ -40,8 +40,8 @@ fn play(lines: Str) -> Text {
 }
 
 // Like `send`, for bytes after which the hub has to close the connection.
-fn send_last(connection: Str, bytes: [u8]) -> Text {
-  reply = write_bytes(connection, bytes, 1s)
+fn send_last(connection: Str, bytes: [u8], timeout: Duration = 1s) -> Text {
+  reply = write_bytes(connection, bytes, timeout)
   expect reply.is_closed()
   reply.bytes().utf8_lossy()
 }
@@ -62,8 +62,8 @@ test "a client has to begin by saying what it is" {
 test "a second emulator is refused until the first has left" {
   with_server(() => {
     expect send("first", "publish\n") == "ok\n"
-    expect send_last("second", "publish\n") == "error busy\n"
-    expect send_last("third", "publish\n") == "error busy\n"
+    expect send_last("second", "publish\n", 6s) == "error busy\n"
+    expect send_last("third", "publish\n", 6s) == "error busy\n"
     close("first")
     wait(1s)
     expect send("fourth", "publish\n") == "ok\n"
@@ -72,7 +72,10 @@ test "a second emulator is refused until the first has left" {
 
 test "of the emulators that arrive at once, exactly one is let in" {
   with_server(() => {
-    replies = simulate(only: [], () => tasks.map_index(3, i => send("game-{i}", "publish\n")))
+    replies = simulate(only: [], () => tasks.map_index(3, i => {
+      write_bytes("game-{i}", "publish\n", 6s).bytes().utf8_lossy()
+    }))
+
     expect replies.sorted() == ["error busy\n", "error busy\n", "ok\n"]
   })
 }
@@ -87,6 +90,69 @@ test "an emulator that closes and reconnects at once is let in, after all of its
     expect receive("tool")
       == numbers.map(n => "frame {n}\nvalue hp {n}\nend\n").join("") + "offline\nonline\n"
     expect play("frame 1\n") == "frame 1\nvalue hp 0\nend\n"
+  })
+}
+
+test "a waiting emulator holds nobody up, and its lines don't count if it's refused" {
+  with_server(() => {
+    start_game()
+    expect send("next", "publish\nwrite 0x2000 0900\nframe 9\n") == ""
+    _ = write_bytes("game", "write 0x2001 01\nframe 1\n", 0s)
+    expect write_bytes("tool", "", 10ms).bytes() == "frame 1\nvalue hp 256\nend\n"
+    expect write_bytes("next", "", 3s).bytes() == ""
+    expect send_last("next", "") == "error busy\n"
+    expect receive("tool") == ""
+  })
+}
+
+test "a waiting emulator is let in as soon as the place is free, and then its lines count" {
+  with_server(() => {
+    start_game()
+    expect write_bytes("next", "publish\nwrite 0x2000 0900\nframe 9\n", 3s).bytes() == ""
+    _ = write_bytes("game", "write 0x2001 01\n", 0s)
+    close("game")
+    expect write_bytes("next", "", 10ms).bytes() == "ok\n"
+    expect receive("tool") == "offline\nonline\nframe 9\nvalue hp 9\nend\n"
+  })
+}
+
+test "of two waiting emulators, one is let in, and the other waits out its own 5 s" {
+  with_server(() => {
+    start_game()
+    start = Clock.monotonic()
+    (replies, _) = tasks.all(
+      () => tasks.map_index(2, i => {
+        reply = write_bytes("next-{i}", "publish\n", 10s)
+        ((Clock.monotonic() - start).seconds(), reply.bytes().utf8_lossy(), reply.is_closed())
+      }),
+      () => {
+        wait(2s)
+        close("game")
+      },
+    )
+    expect replies.sorted() == [(2, "ok\n", false), (5, "error busy\n", true)]
+    expect receive("tool") == "offline\nonline\n"
+  })
+}
+
+test "a waiting emulator may send more than its socket holds, and shut down its sending side" {
+  write_count = each(0, 20)
+  with_server(() => {
+    start_game()
+    next = net.connect("127.0.0.1", scenarios.port)
+    _ = tasks.all(
+      () => {
+        next.add("publish\n" + "write 0x4000 {"ab".repeat(0x2000)}\n".repeat(write_count))
+        next.add("write 0x2000 0900\nframe 9\n")
+        Net.shutdown(next)
+      },
+      () => {
+        wait(3s)
+        close("game")
+      },
+    )
+    expect (next.next() else []) == "ok\n" and next.next() is none
+    expect receive("tool") == "offline\nonline\nframe 9\nvalue hp 9\nend\noffline\n"
   })
 }
 
@@ -254,7 +320,7 @@ test "an emulator that's refused changes nothing, even in the middle of a frame"
   with_server(() => {
     expect send("game", "publish\nframe 1\nwrite 0x2000 01\n") == "ok\n"
     expect send("tool", "subscribe\nwatch x u8 0x2000\n") == "online\nvalue x 0\n"
-    expect send_last("second", "publish\nwrite 0x2000 02\nframe 9\n") == "error busy\n"
+    expect send_last("second", "publish\nwrite 0x2000 02\nframe 9\n", 6s) == "error busy\n"
     expect play("frame 2\n") == "frame 2\nvalue x 1\nend\n"
   })
 }
@@ -474,5 +540,21 @@ test "a shutdown doesn't wait for idle clients" {
     expect since.exit_codes() == [0]
     elapsed_ms = checkpoint().at - since.at
     expect elapsed_ms < 1000
+  })
+}
+
+test "a shutdown doesn't wait for a waiting emulator, and gives a half line under 4 s" {
+  (paused_after, limit_ms) = each(("", 1000), ("write 0x2000 6", 4000))
+  sent_behind = each("", "frame 1\nfra")
+  with_server(() => {
+    start_game()
+    expect play(paused_after) == ""
+    expect write_bytes("next", "publish\n" + sent_behind, 10ms).bytes() == ""
+    since = checkpoint()
+    send_sigterm()
+    expect since.exit_codes() == [0]
+    elapsed_ms = checkpoint().at - since.at
+    expect elapsed_ms < limit_ms
+    expect send_last("next", "") == "error busy\n"
   })
 }

@@ -8,7 +8,9 @@ import ./parse
 
 const max_line_size = 2 * bank_size + 64  // enough to write a whole bank, in hexadecimal
 const catch_up_time = 5m                  // for a dismissed tool to read what it has been sent
+const max_publish_wait = 5s               // for the last emulator to make way
 const outboxes_changed = tasks.Notify.new()
+const emulator_left = tasks.Notify.new()
 
 pub const options: listener.Options = listener.Options {
   shutdown_timeout: 4s,
@@ -73,7 +75,7 @@ pub fn handle_connection(edit connection: Connection) {
 }
 
 fn serve_emulator(edit connection: Connection) {
-  if not SharedHub.attach_emulator() { return connection.send("error busy\n") }
+  if not attach_when_free() { return connection.send("error busy\n") }
   _attachment = Attachment {}
   outboxes_changed.wake_all()
 
@@ -81,6 +83,7 @@ fn serve_emulator(edit connection: Connection) {
   connection.idle_timeout = forever
   connection.read_timeout = forever
   connection.send("ok\n")
+  connection.flush()  // It would otherwise wait for the frames that came behind `publish`.
   loop {
     connection.mark_idle()
     match parse.emulator_line(connection.read_line(max_line_size).utf8_lossy()) {
@@ -90,6 +93,21 @@ fn serve_emulator(edit connection: Connection) {
       none => return connection.send("error bad_command\n")
     }
   }
+}
+
+// An emulator that has closed keeps its place until the hub has worked through its frames, and its
+// successor may be here before then. Returns false if the place isn't free in time.
+fn attach_when_free() -> Bool {
+  deadline = Clock.monotonic() + max_publish_wait
+  while not SharedHub.attach_emulator() {
+    time_left = deadline - Clock.monotonic()
+    if time_left <= 0s or listener.is_draining() { return false }
+
+    // A shutdown doesn't end this wait, so it's kept short.
+    if emulator_left.wait(min(time_left, 250ms)) is :canceled { return false }
+  }
+
+  true
 }
 
 fn end_frame(number: Int) {
@@ -103,6 +121,7 @@ fn end_frame(number: Int) {
 fn detach_emulator() {
   SharedHub.detach_emulator()
   outboxes_changed.wake_all()
+  emulator_left.wake_all()
 }
 
 fn serve_tool(edit connection: Connection) {

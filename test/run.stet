@@ -21,6 +21,7 @@ fn main() {
   second_hub(command)
   relay_of_emulators(port)
   quick_restarts(port)
+  eager_emulator(port)
 
   var game = connect(port, "publish", "ok")
   burst_of_frames(game.socket, port)
@@ -80,6 +81,19 @@ fn quick_restarts(port: net.Port) {
 
     hear(edit tool.connection, ["offline"])
   }
+}
+
+// An emulator's `ok` doesn't wait while the hub works through the frames that came with `publish`.
+fn eager_emulator(port: net.Port) {
+  var tool = connect(port, "subscribe", "offline")
+  tool.connection.send("watch map u8[0x4000] 0x2000\n")
+  _ = tool.connection.read_line(max_line_size)
+  game = net.connect("127.0.0.1", port)
+  game.add("publish\n" + List.filled_by(60, n => "write 0x2000 {n.hex(2)}\nframe {n}\n").join(""))
+  hear(edit tool.connection, ["online", "frame 0"])
+  if Net.peek(game) is not :has_input { panic("a frame came before the emulator's ok") }
+  Net.shutdown(game)
+  while tool.connection.read_line(max_line_size) != "offline" {}
 }
 
 // A tool that keeps reading gets every frame of a fast-forward, while one that doesn't is dropped.
