@@ -29,4 +29,4 @@ None.
 - A tool that reads nothing for 60 s while the hub is waiting to write to it is disconnected, with no last message and perhaps partway through a line. So may one that reads under about 6 KB a second, since the system reports progress in large steps.
 - Each tool has its own limit on memory, and tools share none.
 - A tool that shuts down its sending side gets its replies and is then disconnected.
-- After `error too_slow`, `bad_command` or `too_long`, a tool's place is free and the hub sends nothing more. The tool has 5 minutes to read that far, and whatever it sends meanwhile is ignored. It may have less if the hub runs out of connections.
+- After `error too_slow`, `bad_command` or `too_long`, a tool's place is free and the hub sends nothing more. The tool has 5 minutes to read that far, and whatever it sends meanwhile is ignored. It may have less if the hub runs out of connections. The 5 minutes begin once the error has fitted in its socket, and until then the 60 s for a tool that reads nothing still apply.

@@ -146,6 +146,7 @@ That a connected tool is still in the hub's table, and that the count of tools s
 - That however a connection ends, it frees its own place and no other.
 - That a waiting `publish` gets `ok` as soon as the place is free, or else `error busy` after 5 s. That it holds nobody up, and costs the last emulator none of its frames.
 - That a stalled tool holds nobody up, and that a tool that's behind gets its frames and its last error even if it goes on making requests.
-- The limit on a line's size, the 60 s timeouts, and shutting down.
+- That a new client gets `error full` if the hub has run out of connections.
+- The limit on a line's size, the 60 s timeouts, the 5 minutes that a disconnected tool has to catch up, and shutting down.
 
-The tests compare the hub with a plain model on random games, with signed words, bit fields, arrays of up to 600 items and chains of up to 16 pointers. They also run the whole server on a simulated network, with emulators that come and go at random times, and the built program at its limits. The figures for time and memory were measured by hand, and nothing checks them. Nor does anything check the 5 minutes that a disconnected tool has to catch up, or the `error full` that any client gets if the hub runs out of file descriptors.
+The tests compare the hub with a plain model on random games, with signed words, bit fields, arrays of up to 600 items and chains of up to 16 pointers. They also run the whole server on a simulated network, with emulators that come and go at random times, and the built program at its limits. The figures for time and memory were measured by hand, and nothing checks them.

@@ -531,6 +531,69 @@ test "a tool that reads nothing for a minute is dropped, with no last message" {
   })
 }
 
+// Returns a second tool that hasn't read any of these frames. It's on a plain socket, since a named
+// connection reads whenever it writes.
+fn tool_behind_by(frame_count: Size) -> net.Conn {
+  socket = net.connect("127.0.0.1", scenarios.port)
+  socket.add("subscribe\nwatch map u8[1024] 0x2000\n")
+  wait(1s)
+  expect (socket.next() else []) == "online\nbroken map\n"
+  frames = List.filled_by(frame_count, n => "write 0x2000 {(n % 256).hex(2)}\nframe {n}\n")
+  _ = play(frames.join(""))
+  socket
+}
+
+// Sends a `watch` every 10 s, and returns whether the hub still had its socket open for the last.
+fn request_for(time: Duration, socket: net.Conn) -> Bool {
+  for _ in 0..time.seconds() by 10 {
+    wait(10s)
+    _ = Net.write(socket, "watch x u8 0x2000\n")
+  }
+
+  wait(10ms)  // A write to a closed socket only makes the next one fail.
+  Net.write(socket, "watch x u8 0x2000\n") is :sent
+}
+
+fn read_to_end(socket: net.Conn) -> Text {
+  var heard = ""
+  while socket.next() is some(bytes) { heard.add(bytes.utf8_lossy()) }
+  heard
+}
+
+test "a dismissed tool that starts to read after 4 minutes 50 s gets its frames and the reason" {
+  (line, reason) = each(("nonsense", "bad_command"), ("a".repeat(20_000), "too_long"))
+  with_server(() => {
+    start_game()
+    behind = tool_behind_by(5)
+    behind.add("{line}\n")
+    expect request_for(4m + 50s, behind)
+    frames = List.filled_by(5, n => "frame {n}\nvalue map {n}{" 0".repeat(1023)}\nend\n")
+    expect read_to_end(behind) == frames.join("") + "error {reason}\n"
+  })
+}
+
+test "a dismissed tool that never hangs up is cut off by 5 minutes 30 s" {
+  line = each("nonsense", "a".repeat(20_000))
+  silence = each(0s, 5m + 20s)
+  with_server(() => {
+    start_game()
+    behind = tool_behind_by(5)
+    behind.add("{line}\n")
+    wait(silence)
+    expect not request_for(5m + 30s - silence, behind)
+  })
+}
+
+test "a tool that was too slow has the same 5 minutes" {
+  with_server(() => {
+    start_game()
+    behind = tool_behind_by(1100)  // An outbox holds 992 of these frames.
+    expect read_to_end(behind).ends_with("end\nerror too_slow\n")
+    expect request_for(4m + 50s, behind)
+    expect not request_for(40s, behind)
+  })
+}
+
 test "a shutdown doesn't wait for idle clients" {
   with_server(() => {
     expect send("game", "publish\n") == "ok\n"
