@@ -12,6 +12,8 @@ None.
 6. Nothing that a game or a tool sends can crash the hub.
 7. However long my game is paused, and wherever in a line, my tools get just what they'd have got without the pause.
 8. Only one emulator writes to the console at a time, and a new one never costs my tools a frame that the old one finished.
+9. If I apply each line that I'm sent about a collection, I have exactly the rows that a fresh walk finds at that frame's end, and no line told me what I already had.
+10. However the game corrupts its pointers or counts, I get at most MAX rows, a list never visits an address twice, and the hub keeps serving everyone.
 
 ## Other rules
 - Until the first frame ends there's no valid memory, so a watch that's added then starts out broken.
@@ -25,6 +27,11 @@ None.
 - A frame's changes come in the byte order of their names, and an array is sent whole if any item changed.
 - A watch that could be refused for several reasons gets the first of `name_taken`, `too_many_watches` and `too_many_bytes`.
 - A bit field is broken unless its whole word is in valid memory.
+- A collection's count may be a bit field or an array of one, such as `u8:0-3` or `u8[1]`, since each is one unsigned number.
+- A list row's pointer is the one that leads to it. If only its pointer to the next object is outside valid memory, the row is read as usual, and the list ends `broken`.
+- An object's own address needn't be in valid memory, so long as its fields are.
+- A collection's fields may overlap, repeat and come in any order. Each counts all of its words' bytes towards the 64 KiB.
+- While it waits for a tool, a collection's `broken NAME` counts as a plain watch's does: 128 bytes in a frame, and nothing beyond the message's 128 in a reply.
 - A client is dropped after 60 s of silence before the end of its first line, and so is a tool partway through any line. Between lines, a tool may be silent for ever.
 - A tool that reads nothing for 60 s while the hub is waiting to write to it is disconnected, with no last message and perhaps partway through a line. So may one that reads under about 6 KB a second, since the system reports progress in large steps.
 - Each tool has its own limit on memory, and tools share none.
