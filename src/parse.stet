@@ -2,6 +2,7 @@
 must not panic
 
 import codec
+import ./collection { Collection, Count, Distance, Field, Fields, Layout, RowLimit }
 import ./machine { Bank, Event, Window, Write }
 import ./memory { Address, WordSize, address_count }
 import ./query { Chain, Offset, Query, max_hops }
@@ -56,6 +57,45 @@ fn watch_name(text: Str) -> Text fails BadRequest {
   if not is_plain or text.size > max_name_size { fail BadRequest.bad_name }
   text
 }
+
+// The words of a `collect` after its name. Every bad shape outranks a bad address, so both
+// addresses are read last.
+pub fn collection_of(words: [Str]) -> Collection fails BadRequest {
+  [kind, address, step_text, limit_text, fields_text, ..] = words else fail BadRequest.bad_command
+  step = distance(step_text) else fail BadRequest.bad_shape
+  limit = row_limit(limit_text) else fail BadRequest.bad_shape
+  fields = field_list(fields_text) else fail BadRequest.bad_shape
+  layout: Layout = match kind {
+    "array" => :array(optional_count(words[5..]))
+    "table" => :table(optional_count(words[5..]))
+    "list" if words.size == 5 => :list
+    else => fail BadRequest.bad_shape
+  }
+
+  Collection { layout, chain: chain(address) else fail BadRequest.bad_address, step, limit, fields }
+}
+
+fn optional_count(words: [Str]) -> Count? fails BadRequest {
+  [shape_text, address] = words else return none
+  count_shape = shape(shape_text) else fail BadRequest.bad_shape
+  if not count_shape.is_one_unsigned_number() { fail BadRequest.bad_shape }
+  Query { shape: count_shape, chain: chain(address) else fail BadRequest.bad_address }
+}
+
+// Fields such as `u16@0,u8:7@2`.
+fn field_list(text: Str) -> Fields? {
+  var fields = List<Field>()
+  for field in text.split(',') {
+    (shape_text, offset_text) = field.cut('@')
+    fields.push(Field { shape: try shape(shape_text), offset: try distance(try offset_text) })
+  }
+
+  Fields.of(fields)
+}
+
+fn distance(text: Str) -> Distance? { Distance.of(try number(text)) }
+
+fn row_limit(text: Str) -> RowLimit? { RowLimit.of(try number(text)) }
 
 // An address such as `0x2000` or `[[0x2000]+8]-2`, where brackets read a pointer.
 pub fn chain(text: Str) -> Chain? {

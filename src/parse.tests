@@ -47,15 +47,76 @@ test "every write and bank switch can be sent" (event: Event) {
   }
 }
 
-test "every query can be asked for" (query: Query) {
-  Shape { word_size, is_signed, low_bit, high_bit, count } = query.shape
-  shape_text = "{if is_signed { "i" } else { "u" }}{8 * word_size}:{low_bit}-{high_bit}[{count}]"
-  var address = "{query.chain.base}"
-  for step in query.chain.offsets {
+fn written_shape(wanted: Shape) -> Text {
+  Shape { word_size, is_signed, low_bit, high_bit, count } = wanted
+  "{if is_signed { "i" } else { "u" }}{8 * word_size}:{low_bit}-{high_bit}[{count}]"
+}
+
+fn written_chain(wanted: Chain) -> Text {
+  var address = "{wanted.base}"
+  for step in wanted.offsets {
     address = "[{address}]{if step < 0 { "-" } else { "+" }}0x{step.abs().hex(1)}"
   }
 
-  expect request("watch x {shape_text} {address}") == :watch("x", query)
+  address
+}
+
+fn written_query(wanted: Query) -> Text {
+  "{written_shape(wanted.shape)} {written_chain(wanted.chain)}"
+}
+
+test "every query can be asked for" (query: Query) {
+  expect request("watch x {written_query(query)}") == :watch("x", query)
+}
+
+fn collect(text: Str) -> Collection { collection_of(text.words().list()) }
+
+test "every collection can be asked for" (wanted: Collection) {
+  (kind, count) = match wanted.layout {
+    :array(given) => ("array", given)
+    :table(given) => ("table", given)
+    :list => ("list", none)
+  }
+
+  fields = wanted.fields.map(field => "{written_shape(field.shape)}@{field.offset}").join(",")
+  var text = "{kind} {written_chain(wanted.chain)} {wanted.step} {wanted.limit} {fields}"
+  if count is some(query) { text.add(" {written_query(query)}") }
+  expect collect(text) == wanted
+}
+
+test "a collection's numbers may be at either end of their ranges" {
+  expect collect("list 0 0 1 u8@0") succeeds
+  expect collect("table 0xFFFF 0xFFFF 0x400 {"u8[65536]@0xFFFF,".repeat(15)}u8@65535") succeeds
+  expect collect("array 0 0 1 u8@0 {each("u32", "u8:0-3", "u16[1]")} [0]+1") succeeds
+}
+
+test "a collection's bad shape is reported, even if an address is bad too" {
+  at = each("0x2000", "[0x2000")
+  for kind in ["Array", "tree"] {
+    expect collect("{kind} {at} 1 1 u8@0 u8 {at}") fails :bad_shape
+  }
+
+  for sizes in ["-1 1", "65536 1", "x 1", "1 0", "1 1025", "1 +1"] {
+    expect collect("array {at} {sizes} u8@0 u8 {at}") fails :bad_shape
+  }
+
+  malformed = ["u8", "u8@", "@0", "u7@0", "u8@-1", "u8@65536", "u8@0@0", "u8@0,", ",u8@0", ","]
+  for fields in malformed {
+    expect collect("table {at} 1 1 {fields} u8 {at}") fails :bad_shape
+  }
+
+  expect collect("list {at} 1 1 {"u8@0,".repeat(16)}u8@0") fails :bad_shape
+  for count in ["i8", "i8:0-3", "u8[2]", "u7", "u8@0"] {
+    expect collect("array {at} 1 1 u8@0 {count} {at}") fails :bad_shape
+  }
+
+  expect collect("list {at} 1 1 u8@0 u8 {at}") fails :bad_shape
+}
+
+test "either of a collection's addresses may be the bad one" {
+  expect collect("list 0x10000 1 1 u8@0") fails :bad_address
+  expect collect("array [0 1 1 u8@0 u8 0") fails :bad_address
+  expect collect("table 0 1 1 u8@0 u8 [0") fails :bad_address
 }
 
 test "the largest arrays, addresses and offsets are accepted" {

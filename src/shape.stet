@@ -19,6 +19,8 @@ pub data Shape {
 
 pub fn Shape.byte_count(self) -> Int { @count * @word_size }
 
+pub fn Shape.is_one_unsigned_number(self) -> Bool { @count == 1 and not @is_signed }
+
 // Returns none unless every item is in valid memory.
 pub fn Shape.read(self, memory: Snapshot, start: Target) -> List<Int>? {
   claim @describes(memory, start, result)
