@@ -1,3 +1,4 @@
+import ./collection { Collection }
 import ./machine { Machine }
 import ./memory { Snapshot }
 import ./parse
@@ -20,3 +21,6 @@ pub fn query_of(shape: Str, chain: Str) -> Query {
     shape: parse.shape(shape) else panic("not a shape"),
   }
 }
+
+// The collection that these words describe, after `collect NAME`.
+pub fn collect(text: Str) -> Collection { parse.collection_of(text.words().list()) }

@@ -1,5 +1,5 @@
 // What the hub sends to a tool.
-import ./query { Reading }
+import ./reading { Reading }
 import ./watchlist { Changes, Refusal }
 
 pub type Message =

@@ -2,7 +2,7 @@
 must not panic
 
 import ./message { Message }
-import ./query { Reading }
+import ./reading { Reading }
 
 // An outbox's load is roughly the bytes of memory that it holds. The limit is a dozen of the
 // largest frames, or about a minute of a game that changes 15 values in every frame.

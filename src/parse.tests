@@ -1,3 +1,5 @@
+import ./helpers { collect }
+
 test "an emulator's lines" {
   write = Write { start: 0xFFFE, bytes: [0x0A, 0xFF] }
   expect emulator_line("write 0xFFFE 0aFF") == :event(:write(write))
@@ -68,8 +70,6 @@ fn written_query(wanted: Query) -> Text {
 test "every query can be asked for" (query: Query) {
   expect request("watch x {written_query(query)}") == :watch("x", query)
 }
-
-fn collect(text: Str) -> Collection { collection_of(text.words().list()) }
 
 test "every collection can be asked for" (wanted: Collection) {
   (kind, count) = match wanted.layout {

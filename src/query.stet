@@ -2,11 +2,13 @@
 must not panic
 
 import ./memory { Address, Snapshot, Span, Target, address_count }
+import ./reading { Reading }
 import ./shape { Shape }
 
-const pointer_size = 2
-const null = 0
+pub const pointer_size = 2
+pub const null = 0
 pub const max_hops = 16
+const one_byte: Shape = Shape { word_size: 1, low_bit: 0, high_bit: 7 }
 
 pub type Offset = Int where -address_count < it < address_count
 
@@ -14,8 +16,6 @@ pub type Offset = Int where -address_count < it < address_count
 pub data Chain { base: Address, offsets: List<Offset> } where offsets.size <= max_hops
 
 pub data Query { chain: Chain, shape: Shape }
-
-pub type Reading = value(List<Int>) | broken
 
 // What a walk found, and the bytes that this depends on. Those include the invalid ones that a
 // broken chain stopped at, since a bank switch may make them valid.
@@ -43,6 +43,20 @@ pub fn Query.walk(self, memory: Snapshot) -> Walk {
   Walk { reading: :value(items), spans }
 }
 
+// Returns where the chain leads, unless a `u8` watch of it would be broken.
+pub fn Chain.locate(self, memory: Snapshot, edit spans: List<Span>) -> Address? {
+  walk = Query { chain: self, shape: one_byte }.walk(memory)
+  spans.extend(walk.spans)
+  if walk.reading is :broken { return none }
+  Address(walk.spans[@offsets.size].start)
+}
+
+pub fn Query.first_number(self, memory: Snapshot, edit spans: List<Span>) -> Int? {
+  walk = @walk(memory)
+  spans.extend(walk.spans)
+  if walk.reading is :value(items) { items[0] } else { none }
+}
+
 fn follow(memory: Snapshot, at: Target, offset: Offset) -> Target? {
   claim result == pointed_to(memory, at, offset)
 
@@ -58,6 +72,7 @@ pub spec fn Query.is_fresh(self, memory: Snapshot, reading: Reading) -> Bool {
   match reading {
     :value(items) => @shape.describes(memory, end, items)
     :broken => @shape.describes(memory, end, none)
+    :rows(_, _) => false
   }
 }
 

@@ -3,8 +3,9 @@ must not panic
 
 import ./diff { Diff }
 import ./memory { Snapshot, address_count }
-import ./query { Query, Reading, Walk, walk_still_holds }
+import ./query { Query, Walk, walk_still_holds }
 import ./readers { Readers, reaches }
+import ./reading { Reading }
 
 // These bound the work that one tool can add to a frame.
 const max_watches = 1024
