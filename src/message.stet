@@ -1,12 +1,12 @@
 // What the hub sends to a tool.
-import ./reading { Reading }
+import ./report { Heading, Report, RowLine }
 import ./watchlist { Changes, Refusal }
 
 pub type Message =
   | online
   | offline
   | frame(number: Int, changes: Changes)
-  | watching(name: Text, reading: Reading)
+  | watching(name: Text, report: Report)
   | removed(name: Text)
   | refused(name: Text, reason: Refusal)
 
@@ -15,18 +15,38 @@ pub fn Message.lines(self) -> Text {
     :online => "online\n"
     :offline => "offline\n"
     :frame(number, changes) => {
-      lines = changes.keys().sorted().map(name => reading_line(name, changes[name]))
+      lines = changes.keys().sorted().map(name => report_lines(name, changes[name]))
       "frame {number}\n{lines.join("")}end\n"
     }
-    :watching(name, reading) => reading_line(name, reading)
+    :watching(name, report) => report_lines(name, report)
     :removed(name) => "removed {name}\n"
     :refused(name, reason) => "error {reason.name} {name}\n"
   }
 }
 
-fn reading_line(name: Str, reading: Reading) -> Text {
-  :value(items) = reading else return "broken {name}\n"
-  var line = "value {name}"
-  for item in items { line.add(" {item}") }
-  line + "\n"
+fn report_lines(name: Str, report: Report) -> Text {
+  match report {
+    :value(items) => line_of_numbers("value {name}", items)
+    :rows(heading, lines) => collection_lines(name, heading, lines)
+    :broken => "broken {name}\n"
+  }
+}
+
+fn collection_lines(name: Str, heading: Heading?, lines: [RowLine]) -> Text {
+  var text = ""
+  if heading is some(Heading { size, ending }) { text.add("rows {name} {size} {ending.name}\n") }
+
+  for line in lines {
+    text.add(match line.row {
+      some(numbers) => line_of_numbers("row {name} {line.number}", numbers)
+      none => "row {name} {line.number} broken\n"
+    })
+  }
+
+  text
+}
+
+fn line_of_numbers(take start: Text, numbers: [Int]) -> Text {
+  for number in numbers { start.add(" {number}") }
+  start + "\n"
 }

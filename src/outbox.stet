@@ -2,7 +2,7 @@
 must not panic
 
 import ./message { Message }
-import ./reading { Reading }
+import ./report { Report, RowLine }
 
 // An outbox's load is roughly the bytes of memory that it holds. The limit is a dozen of the
 // largest frames, or about a minute of a game that changes 15 values in every frame.
@@ -43,21 +43,37 @@ fn load_after(start: Load, message: Message) -> Load? {
   var load = try Load.of(start + line_load)
   match message {
     :frame(_, changes) => {
-      for _, reading in changes {
+      for _, report in changes {
         invariant load + load_of_changes(_rest) == total
 
-        load = try Load.of(load + line_load + numbers_load(reading))
+        if report is not :rows(_, _) { load = try Load.of(load + line_load) }
+        load = try load_after_report(load, report)
       }
     }
-    :watching(_, reading) => load = try Load.of(load + numbers_load(reading))
+    :watching(_, report) => load = try load_after_report(load, report)
     :online | :offline | :removed(_) | :refused(_, _) => {}
   }
 
   load
 }
 
-fn numbers_load(reading: Reading) -> Int {
-  if reading is :value(items) { number_load * items.size } else { 0 }
+// Adds a report's numbers, and a collection's `rows` and `row` lines.
+fn load_after_report(start: Load, report: Report) -> Load? {
+  spec total = start + load_of_report(report)
+  claim if total <= max_load { result == total } else { result is none }
+
+  match report {
+    :value(items) => Load.of(start + number_load * items.size)
+    :rows(heading, lines) => {
+      var load = try Load.of(if heading is none { start } else { start + line_load })
+      for line in lines {
+        load = try Load.of(load + line_load + number_load * (line.row?.size else 0))
+      }
+
+      load
+    }
+    :broken => start
+  }
 }
 
 // This is `before` with the message at its end if there was room, and otherwise it's marked.
@@ -78,15 +94,28 @@ spec fn Outbox.has_room_for(self, message: Message) -> Bool {
 spec fn load_of(message: Message) -> Int {
   match message {
     :frame(_, changes) => 128 + load_of_changes(SpecMap.of(changes))
-    :watching(_, reading) => 128 + 8 * number_count(reading)
+    :watching(_, report) => 128 + load_of_report(report)
     :online | :offline | :removed(_) | :refused(_, _) => 128
   }
 }
 
-spec fn load_of_changes(changes: SpecMap<Text, Reading>) -> Int {
-  changes.entry_list().sum(change => 128 + 8 * number_count(change.value))
+spec fn load_of_changes(changes: SpecMap<Text, Report>) -> Int {
+  changes.entry_list().sum(change => load_of_change(change.value))
 }
 
-spec fn number_count(reading: Reading) -> Int {
-  if reading is :value(items) { items.size } else { 0 }
+spec fn load_of_change(report: Report) -> Int {
+  if report is :rows(_, _) { load_of_report(report) } else { 128 + load_of_report(report) }
+}
+
+spec fn load_of_report(report: Report) -> Int {
+  match report {
+    :value(items) => 8 * items.size
+    :rows(none, lines) => load_of_rows(lines)
+    :rows(some(_), lines) => 128 + load_of_rows(lines)
+    :broken => 0
+  }
+}
+
+spec fn load_of_rows(lines: [RowLine]) -> Int {
+  lines.sum(line => if line.row is some(numbers) { 128 + 8 * numbers.size } else { 128 })
 }

@@ -1,3 +1,4 @@
+import ./reading { Reading }
 import ./watchlist { Changes }
 
 test "after a message that doesn't fit, even a small one is left out" {
@@ -31,4 +32,21 @@ fn capacity_for(name: Str, numbers: Size) -> (Int, Int) {
 test "the limit counts what the hub holds, and not the text that a tool receives" {
   expect capacity_for("x", 1) == (31_775, 815_040)
   expect capacity_for("ram", 0x6000) == (42, 2_065_340)
+}
+
+fn load_alone(message: Message) -> Int {
+  var outbox = Outbox()
+  outbox.push(message)
+  outbox.load
+}
+
+test "a collection counts 128 bytes for each line and 8 for each number, beside its message's" {
+  reading = Reading.rows([[1, 2, 3], none], :all)
+  whole = Report.whole(reading)
+  one_row = Report.between(reading, :rows([[1, 2, 4], none], :all))
+  expect load_alone(:watching("e", whole)) == 128 + 3 * 128 + 3 * 8
+  expect load_alone(:frame(1, Changes.of_pairs([("e", whole)]))) == 128 + 3 * 128 + 3 * 8
+  expect load_alone(:frame(1, Changes.of_pairs([("e", one_row)]))) == 128 + 128 + 3 * 8
+  expect load_alone(:watching("e", :broken)) == 128
+  expect load_alone(:frame(1, Changes.of_pairs([("e", :broken)]))) == 128 + 128
 }

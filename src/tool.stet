@@ -6,6 +6,7 @@ import ./memory { Snapshot }
 import ./message { Message }
 import ./outbox { Outbox }
 import ./query { Query }
+import ./report { Report }
 import ./watchlist { Changes, Refusal, Watchlist }
 
 pub type Request = watch(name: Text, query: Query) | unwatch(name: Text)
@@ -36,7 +37,7 @@ pub fn Tool.answer(edit self, request: Request, memory: Snapshot) {
 
 fn Tool.watch(edit self, name: Str, query: Query, memory: Snapshot) -> Message {
   reading = @watchlist.add(name, query, memory) catch reason { return :refused(name, reason) }
-  :watching(name, reading)
+  :watching(name, Report.whole(reading))
 }
 
 fn Tool.unwatch(edit self, name: Str) -> Message {
@@ -102,7 +103,10 @@ spec fn Tool.gained_watch(self, before: Tool, name: Text, query: Query, memory: 
   watch.query == query
     and query.is_fresh(memory, watch.walk.reading)
     and @watchlist.only_watch_differs(before.watchlist, name)
-    and @outbox.follows(before.outbox, :watching(name, watch.walk.reading))
+    and any report: Report {
+      report.leads(:broken, watch.walk.reading)
+        and @outbox.follows(before.outbox, :watching(name, report))
+    }
 }
 
 spec fn Tool.lost_watch(self, before: Tool, name: Text) -> Bool {

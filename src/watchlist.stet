@@ -6,6 +6,7 @@ import ./memory { Snapshot, address_count }
 import ./query { Query, Walk, walk_still_holds }
 import ./readers { Readers, reaches }
 import ./reading { Reading }
+import ./report { Report }
 
 // These bound the work that one tool can add to a frame.
 const max_watches = 1024
@@ -13,8 +14,8 @@ const max_watched_bytes = address_count
 
 pub type Refusal = name_taken | no_such_watch | too_many_watches | too_many_bytes
 
-// The new reading of each watch that a frame changed, by name.
-pub type Changes = Map<Text, Reading>
+// A report on each watch that a frame changed, by name.
+pub type Changes = Map<Text, Report>
 
 // The walk's reading is the last one that was reported.
 pub data Watch { query: Query, walk: Walk }
@@ -103,14 +104,14 @@ pub fn Watchlist.advance(edit self, diff: Diff) -> Changes {
 
     invariant every other, watch in @watches { _rest.has(other) or watch.is_current(diff.after) }
 
-    if @rewire(name, diff) is some(reading) { changes[name] = reading }
+    if @rewire(name, diff) is some(report) { changes[name] = report }
   }
 
   changes
 }
 
-// Walks a watch again if the diff touches it. Returns its reading if that has changed.
-fn Watchlist.rewire(edit self, name: Str, diff: Diff) -> Reading? {
+// Walks a watch again if the diff touches it. Returns a report if its reading has changed.
+fn Watchlist.rewire(edit self, name: Str, diff: Diff) -> Report? {
   proved require @watches.has(name) and @watches[name].is_current(diff.before)
   claim @watches.has(name) and @watches[name].is_current(diff.after)
   claim is_change((old @watches).get(name), @watches.get(name), result)
@@ -128,7 +129,8 @@ fn Watchlist.rewire(edit self, name: Str, diff: Diff) -> Reading? {
     @readers.add(name, watch.walk.spans)
   }
 
-  if watch.walk.reading == previous.reading { none } else { watch.walk.reading }
+  if watch.walk.reading == previous.reading { return none }
+  Report.between(previous.reading, watch.walk.reading)
 }
 
 // README.md's limits, in its own numbers. This checks `refusal`, so the two mustn't be merged.
@@ -167,14 +169,14 @@ pub spec fn Watchlist.differs_by(self, before: Watchlist, changes: Changes) -> B
   }
 }
 
-spec fn is_change(before: Watch?, after: Watch?, change: Reading?) -> Bool {
+spec fn is_change(before: Watch?, after: Watch?, change: Report?) -> Bool {
   was = before else return after is none and change is none
   now = after else return false
   now.query == was.query
     and if now.walk.reading == was.walk.reading {
       change is none
     } else {
-      change == now.walk.reading
+      change is some(report) and report.leads(was.walk.reading, now.walk.reading)
     }
 }
 
@@ -201,8 +203,11 @@ pub proof fn reports_are_true_and_new(
 
   // A report is true now, and wasn't a frame ago. So a chain that stays broken isn't reported
   // again.
-  claim if changes.get(name) is some(reading) {
-    query.is_fresh(diff.after, reading) and not query.is_fresh(diff.before, reading)
+  claim if changes.get(name) is some(report) {
+    reading = now.watches[name].walk.reading
+    report.leads(was.watches[name].walk.reading, reading)
+      and query.is_fresh(diff.after, reading)
+      and not query.is_fresh(diff.before, reading)
   }
 
   // Silence means that what the tool was last told is still true.

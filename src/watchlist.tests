@@ -9,7 +9,7 @@ fn Game.watch(edit self, name: Str, shape: Str, chain: Str) -> Reading {
   @watchlist.add(name, query_of(shape, chain), @memory())
 }
 
-fn Game.frame(edit self, lines: [Str]) -> List<(Text, Reading)> {
+fn Game.frame(edit self, lines: [Str]) -> List<(Text, Report)> {
   before = @memory()
   for line in lines { @lines.push(line) }
   @watchlist.advance(Diff(before, @memory())).into_list()

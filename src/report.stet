@@ -1,0 +1,78 @@
+// What a tool is told of a reading. A value is sent whole, and a collection only where it differs.
+must not panic
+
+import ./reading { Ending, Reading, Row }
+
+pub type Report = value(List<Int>) | rows(heading: Heading?, lines: List<RowLine>) | broken
+
+pub data Heading { size: Int, ending: Ending }
+pub data RowLine { number: Int, row: Row }
+
+// For a tool that knows nothing yet, which is as much as it knows of a broken watch.
+pub fn Report.whole(reading: Reading) -> Report { Report.between(:broken, reading) }
+
+// For a tool that already has `known`.
+pub fn Report.between(known: Reading, reading: Reading) -> Report {
+  match reading {
+    :value(items) => :value(items)
+    :rows(rows, _) => {
+      heading = heading_of(reading)
+      :rows(if heading == heading_of(known) { none } else { heading }, changed_rows(known, rows))
+    }
+    :broken => :broken
+  }
+}
+
+fn heading_of(reading: Reading) -> Heading? {
+  :rows(rows, ending) = reading else return none
+  Heading { size: rows.size, ending }
+}
+
+fn changed_rows(known: Reading, rows: [Row]) -> List<RowLine> {
+  var lines = List<RowLine>()
+  for number, row in rows {
+    is_known = known is :rows(had, _) and number < had.size and had[number] == row
+    if not is_known { lines.push(RowLine { number, row }) }
+  }
+
+  lines
+}
+
+// This report takes a tool from `known` to `reading`. It checks the code above, so it mustn't call
+// that.
+pub spec fn Report.leads(self, known: Reading, reading: Reading) -> Bool {
+  match self {
+    :value(items) => reading == :value(items)
+    :rows(heading, lines) => {
+      reading is :rows(rows, ending)
+        and is_heading_for(heading, known, rows.size, ending)
+        and are_lines_for(lines, known, rows)
+    }
+    :broken => reading is :broken
+  }
+}
+
+spec fn is_heading_for(heading: Heading?, known: Reading, size: Int, ending: Ending) -> Bool {
+  if known is :rows(had, had_ending) and had.size == size and had_ending == ending {
+    heading is none
+  } else {
+    heading is some(given) and given.size == size and given.ending == ending
+  }
+}
+
+// The lines are in numerical order, each is true and new, and no row that's new is left out.
+spec fn are_lines_for(lines: [RowLine], known: Reading, rows: [Row]) -> Bool {
+  every at in 1..lines.size { lines[at - 1].number < lines[at].number }
+    and every line in lines {
+      0 <= line.number < rows.size
+        and line.row == rows[line.number]
+        and not has_row(known, line.number, line.row)
+    }
+    and every number, row in rows {
+      has_row(known, number, row) or any line in lines { line.number == number }
+    }
+}
+
+spec fn has_row(reading: Reading, number: Int, row: Row) -> Bool {
+  reading is :rows(rows, _) and 0 <= number < rows.size and rows[number] == row
+}
