@@ -3,7 +3,7 @@ must not panic
 
 import ./memory { Address, Snapshot, Span, address_count }
 import ./query { Chain, Query, Walk, null, pointer_size }
-import ./reading { Reading, Row }
+import ./reading { Ending, Reading, Row }
 import ./shape { Shape }
 
 const max_rows = 1024
@@ -31,6 +31,9 @@ pub data Collection {
 // Each helper adds the bytes that it reads to `spans`. Those past 0xFFFF are left out, since no
 // frame can make them valid.
 pub fn Collection.walk(self, memory: Snapshot) -> Walk {
+  claim @is_fresh(memory, result.reading)
+  claim @depends_only_on(memory, result)
+
   var spans = List<Span>()
   start = @chain.locate(memory, edit spans) else return Walk { reading: :broken, spans }
   reading = match @layout {
@@ -97,4 +100,87 @@ fn Collection.read_object(self, memory: Snapshot, object: Address, edit spans: L
 fn read_pointer(memory: Snapshot, at: Int, edit spans: List<Span>) -> Address? {
   spans.push(Span { start: try Address.of(at), size: pointer_size })
   Address(try memory.word(at, pointer_size))
+}
+
+// Says what a fresh walk finds. From here on is README.md's account of a collection, which checks
+// the code above, so it mustn't call that or share its constants.
+pub spec fn Collection.is_fresh(self, memory: Snapshot, reading: Reading) -> Bool {
+  start = @chain.address_in(memory) else return reading is :broken
+  match @layout {
+    :array(count) | :table(count) => @describes_slots(memory, start, count, reading)
+    :list => @describes_list(memory, start, reading)
+  }
+}
+
+// The walk would find the same in any memory that has the same bytes in its spans.
+pub spec fn Collection.depends_only_on(self, memory: Snapshot, walk: Walk) -> Bool {
+  every other: Snapshot {
+    if memory.agrees_on(other, walk.spans) { @is_fresh(other, walk.reading) }
+  }
+}
+
+spec fn Collection.describes_slots(
+  self,
+  memory: Snapshot,
+  start: Int,
+  count: Count?,
+  reading: Reading,
+) -> Bool {
+  wanted = @slots_wanted(memory, count) else return reading is :broken
+  :rows(rows, ending) = reading else return false
+  rows.size == min(wanted, @limit)
+    and ending == (if wanted > @limit { Ending.more } else { Ending.all })
+    and every number, row in rows { row == @slot_row(memory, start + number * @step) }
+}
+
+spec fn Collection.slots_wanted(self, memory: Snapshot, count: Count?) -> Int? {
+  if count is some(query) { query.first_number_in(memory) } else { @limit }
+}
+
+spec fn Collection.slot_row(self, memory: Snapshot, slot: Int) -> [Int]? {
+  if @layout is :array(_) { return @object_row(memory, slot) }
+  pointer = try pointer_at(memory, slot)
+  if pointer == 0 { none } else { @object_row(memory, pointer) }
+}
+
+// A list has a row for each pointer before the first that gives it an ending.
+spec fn Collection.describes_list(self, memory: Snapshot, start: Int, reading: Reading) -> Bool {
+  :rows(rows, ending) = reading else return false
+  @ending_at(memory, start, rows.size) == ending and @list_begins_with(memory, start, rows)
+}
+
+spec fn Collection.list_begins_with(self, memory: Snapshot, start: Int, rows: [Row]) -> Bool {
+  every number, row in rows {
+    @ending_at(memory, start, number) is none
+      and @list_pointer(memory, start, number) is some(object)
+      and row == @object_row(memory, object)
+  }
+}
+
+spec fn Collection.ending_at(self, memory: Snapshot, start: Int, number: Int) -> Ending? {
+  pointer = @list_pointer(memory, start, number) else return :broken
+  if pointer == 0 { return :all }
+  if any earlier in 0..number { @list_pointer(memory, start, earlier) == pointer } { return :loop }
+  if number >= @limit { :more } else { none }
+}
+
+// The pointer that leads to this row of a list.
+spec fn Collection.list_pointer(self, memory: Snapshot, start: Int, number: Int) -> Int? {
+  if number <= 0 { return pointer_at(memory, start) }
+  pointer_at(memory, (try @list_pointer(memory, start, number - 1)) + @step)
+}
+
+spec fn pointer_at(memory: Snapshot, at: Int) -> Int? {
+  Int(try memory.get(at)) + 256 * Int(try memory.get(at + 1))
+}
+
+spec fn Collection.object_row(self, memory: Snapshot, object: Int) -> [Int]? {
+  @first_fields(memory, object, @fields.size)
+}
+
+spec fn Collection.first_fields(self, memory: Snapshot, object: Int, count: Int) -> [Int]? {
+  if count <= 0 { return [] }
+  field = try @fields.get(count - 1)
+  earlier = try @first_fields(memory, object, count - 1)
+  earlier + (try field.shape.items_at(memory, object + field.offset))
 }

@@ -54,6 +54,10 @@ pub spec fn Snapshot.agrees(self, other: Snapshot, span: Span) -> Bool {
   every address in span.start..span.end() { @get(address) == other.get(address) }
 }
 
+pub spec fn Snapshot.agrees_on(self, other: Snapshot, spans: [Span]) -> Bool {
+  every span in spans { @agrees(other, span) }
+}
+
 // The little-endian number in `size` bytes. It checks `word`, so it mustn't call that.
 pub spec fn Snapshot.number_at(self, address: Int, size: Int) -> Int? {
   if size <= 0 { return 0 }

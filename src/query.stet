@@ -76,6 +76,16 @@ pub spec fn Query.is_fresh(self, memory: Snapshot, reading: Reading) -> Bool {
   }
 }
 
+// Where the chain ends, if that's in valid memory.
+pub spec fn Chain.address_in(self, memory: Snapshot) -> Int? {
+  end = try @target_after(memory, @offsets.size)
+  if memory.get(end) is none { none } else { end }
+}
+
+pub spec fn Query.first_number_in(self, memory: Snapshot) -> Int? {
+  @shape.item_at(memory, try @chain.target_after(memory, @chain.offsets.size), 0)
+}
+
 spec fn Chain.target_after(self, memory: Snapshot, hops: Int) -> Int? {
   if hops <= 0 { return @base }
   pointed_to(memory, try @target_after(memory, hops - 1), try @offsets.get(hops - 1))

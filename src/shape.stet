@@ -52,7 +52,13 @@ pub spec fn Shape.describes(self, memory: Snapshot, start: Int, found: List<Int>
     and every index in 0..@count { @item_at(memory, start, index) == items[index] }
 }
 
-spec fn Shape.item_at(self, memory: Snapshot, start: Int, index: Int) -> Int? {
+// The same, as one list.
+pub spec fn Shape.items_at(self, memory: Snapshot, start: Int) -> [Int]? {
+  if any index in 0..@count { @item_at(memory, start, index) is none } { return none }
+  range_list(0, @count).map(index => @item_at(memory, start, index) else 0)
+}
+
+pub spec fn Shape.item_at(self, memory: Snapshot, start: Int, index: Int) -> Int? {
   @value_in(try memory.number_at(start + index * @word_size, @word_size))
 }
 
