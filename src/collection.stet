@@ -28,6 +28,11 @@ pub data Collection {
   fields: Fields,
 }
 
+// Counts a pointer and the fields of every row that there may be, whatever the layout.
+pub fn Collection.byte_count(self) -> Int {
+  @limit * (pointer_size + @fields.sum(field => field.shape.byte_count()))
+}
+
 // Each helper adds the bytes that it reads to `spans`. Those past 0xFFFF are left out, since no
 // frame can make them valid.
 pub fn Collection.walk(self, memory: Snapshot) -> Walk {

@@ -37,7 +37,8 @@ fn bank_switch(window_text: Str, bank_text: Str) -> Event? {
 }
 
 pub fn request(line: Str) -> Request fails BadRequest {
-  match line.words().list() {
+  words = line.words().list()
+  match words {
     ["watch", name_text, shape_text, address] => {
       name = watch_name(name_text)
       query = Query {
@@ -45,7 +46,11 @@ pub fn request(line: Str) -> Request fails BadRequest {
         chain: chain(address) else fail BadRequest.bad_address,
       }
 
-      :watch(name, query)
+      :watch(name, :plain(query))
+    }
+    ["collect", name_text, ..] if words.size is 7 | 9 => {
+      name = watch_name(name_text)
+      :watch(name, :collection(collection_of(words[2..])))
     }
     ["unwatch", name_text] => :unwatch(watch_name(name_text))
     else => fail BadRequest.bad_command

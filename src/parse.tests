@@ -68,7 +68,7 @@ fn written_query(wanted: Query) -> Text {
 }
 
 test "every query can be asked for" (query: Query) {
-  expect request("watch x {written_query(query)}") == :watch("x", query)
+  expect request("watch x {written_query(query)}") == :watch("x", :plain(query))
 }
 
 test "every collection can be asked for" (wanted: Collection) {
@@ -81,7 +81,7 @@ test "every collection can be asked for" (wanted: Collection) {
   fields = wanted.fields.map(field => "{written_shape(field.shape)}@{field.offset}").join(",")
   var text = "{kind} {written_chain(wanted.chain)} {wanted.step} {wanted.limit} {fields}"
   if count is some(query) { text.add(" {written_query(query)}") }
-  expect collect(text) == wanted
+  expect request("collect x {text}") == :watch("x", :collection(wanted))
 }
 
 test "a collection's numbers may be at either end of their ranges" {
@@ -111,6 +111,17 @@ test "a collection's bad shape is reported, even if an address is bad too" {
   }
 
   expect collect("list {at} 1 1 u8@0 u8 {at}") fails :bad_shape
+}
+
+test "a collect's number of words is checked first, and then its name" {
+  for count in 2..12 {
+    line = "collect n/a" + " ?".repeat(count - 2)
+    if count is 7 | 9 {
+      expect request(line) fails :bad_name
+    } else {
+      expect request(line) fails :bad_command
+    }
+  }
 }
 
 test "either of a collection's addresses may be the bad one" {

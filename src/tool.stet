@@ -5,11 +5,11 @@ import ./diff { Diff }
 import ./memory { Snapshot }
 import ./message { Message }
 import ./outbox { Outbox }
-import ./query { Query }
 import ./report { Report }
+import ./topic { Topic }
 import ./watchlist { Changes, Refusal, Watchlist }
 
-pub type Request = watch(name: Text, query: Query) | unwatch(name: Text)
+pub type Request = watch(name: Text, topic: Topic) | unwatch(name: Text)
 
 // Only this module can add to the outbox, so `watch` and `end_frame` are the two sources of
 // readings.
@@ -30,13 +30,13 @@ pub fn Tool.answer(edit self, request: Request, memory: Snapshot) {
   claim @was_answered(old self, request, memory)
 
   match request {
-    :watch(name, query) => @outbox.push(@watch(name, query, memory))
+    :watch(name, topic) => @outbox.push(@watch(name, topic, memory))
     :unwatch(name) => @outbox.push(@unwatch(name))
   }
 }
 
-fn Tool.watch(edit self, name: Str, query: Query, memory: Snapshot) -> Message {
-  reading = @watchlist.add(name, query, memory) catch reason { return :refused(name, reason) }
+fn Tool.watch(edit self, name: Str, topic: Topic, memory: Snapshot) -> Message {
+  reading = @watchlist.add(name, topic, memory) catch reason { return :refused(name, reason) }
   :watching(name, Report.whole(reading))
 }
 
@@ -79,10 +79,10 @@ pub spec fn Tool.was_told_of_frame(self, before: Tool, number: Int) -> Bool {
 // The request has been carried out unless there was a reason to refuse it, and has had one reply.
 pub spec fn Tool.was_answered(self, before: Tool, request: Request, memory: Snapshot) -> Bool {
   match request {
-    :watch(name, query) => if before.watchlist.reason_to_refuse(name, query) is some(reason) {
+    :watch(name, topic) => if before.watchlist.reason_to_refuse(name, topic) is some(reason) {
       @was_refused(before, name, reason)
     } else {
-      @gained_watch(before, name, query, memory)
+      @gained_watch(before, name, topic, memory)
     }
     :unwatch(name) => if before.watchlist.watches.has(name) {
       @lost_watch(before, name)
@@ -98,10 +98,10 @@ spec fn Tool.was_refused(self, before: Tool, name: Text, reason: Refusal) -> Boo
 }
 
 // The reading that's kept, which later frames are compared with, is the one that the tool is sent.
-spec fn Tool.gained_watch(self, before: Tool, name: Text, query: Query, memory: Snapshot) -> Bool {
+spec fn Tool.gained_watch(self, before: Tool, name: Text, topic: Topic, memory: Snapshot) -> Bool {
   watch = @watchlist.watches.get(name) else return false
-  watch.query == query
-    and query.is_fresh(memory, watch.walk.reading)
+  watch.topic == topic
+    and topic.is_fresh(memory, watch.walk.reading)
     and @watchlist.only_watch_differs(before.watchlist, name)
     and any report: Report {
       report.leads(:broken, watch.walk.reading)

@@ -3,10 +3,11 @@ must not panic
 
 import ./diff { Diff }
 import ./memory { Snapshot, address_count }
-import ./query { Query, Walk, walk_still_holds }
+import ./query { Walk }
 import ./readers { Readers, reaches }
 import ./reading { Reading }
 import ./report { Report }
+import ./topic { Topic, walk_still_holds }
 
 // These bound the work that one tool can add to a frame.
 const max_watches = 1024
@@ -18,7 +19,7 @@ pub type Refusal = name_taken | no_such_watch | too_many_watches | too_many_byte
 pub type Changes = Map<Text, Report>
 
 // The walk's reading is the last one that was reported.
-pub data Watch { query: Query, walk: Walk }
+pub data Watch { topic: Topic, walk: Walk }
 
 pub type Watchlist { pub readonly watches: Map<Text, Watch>, readers: Readers }
   // The index lists a watch under exactly the pages that it depends on.
@@ -32,41 +33,42 @@ pub type Watchlist { pub readonly watches: Map<Text, Watch>, readers: Readers }
 pub fn Watchlist.new() -> Watchlist { Watchlist { watches: Map(), readers: Readers() } }
 
 // Returns the new watch's first reading.
-pub fn Watchlist.add(edit self, name: Str, take query: Query, memory: Snapshot) -> Reading
+pub fn Watchlist.add(edit self, name: Str, take topic: Topic, memory: Snapshot) -> Reading
     fails Refusal {
   claim if (old self).is_current(memory) { @is_current(memory) }
-  claim if succeeds { query.is_fresh(memory, result) }
+  claim if succeeds { topic.is_fresh(memory, result) }
   claim if succeeds {
-    @watches.get(name) is some(watch) and watch.query == query and watch.walk.reading == result
+    @watches.get(name) is some(watch) and watch.topic == topic and watch.walk.reading == result
   }
 
   claim @only_watch_differs(old self, name)
   claim if fails { identical(self, old self) }
-  claim if (old self).reason_to_refuse(name, query) is some(reason) {
+  claim if (old self).reason_to_refuse(name, topic) is some(reason) {
     fails Refusal(given) and given == reason
   } else {
     succeeds
   }
 
-  if @refusal(name, query) is some(refusal) { fail refusal }
-  walk = query.walk(memory)
+  if @refusal(name, topic) is some(refusal) { fail refusal }
+  walk = topic.walk(memory)
   @readers.add(name, walk.spans)
-  @watches[name] = Watch { query, walk }
+  @watches[name] = Watch { topic, walk }
   walk.reading
 }
 
-fn Watchlist.refusal(self, name: Str, query: Query) -> Refusal? {
-  claim result == @reason_to_refuse(name, query)
+fn Watchlist.refusal(self, name: Str, topic: Topic) -> Refusal? {
+  claim result == @reason_to_refuse(name, topic)
 
   if @watches.has(name) { return :name_taken }
   if @watches.size >= max_watches { return :too_many_watches }
-  var bytes = query.shape.byte_count()
+  var bytes = topic.byte_count()
+  if bytes > max_watched_bytes { return :too_many_bytes }
   for _, watch in @watches {
     invariant bytes <= max_watched_bytes
     invariant bytes + bytes_watched(_rest)
-      == value_size(query) + bytes_watched(SpecMap.of(@watches))
+      == value_size(topic) + bytes_watched(SpecMap.of(@watches))
 
-    bytes += watch.query.shape.byte_count()
+    bytes += watch.topic.byte_count()
     if bytes > max_watched_bytes { return :too_many_bytes }
   }
 
@@ -119,11 +121,11 @@ fn Watchlist.rewire(edit self, name: Str, diff: Diff) -> Report? {
 
   edit watch = @watches[name]
   if not diff.touches(watch.walk.spans) {
-    proof walk_still_holds(watch.query, watch.walk, diff.before, diff.after)
+    proof walk_still_holds(watch.topic, watch.walk, diff.before, diff.after)
     return none
   }
 
-  previous = replace(edit watch.walk, watch.query.walk(diff.after))
+  previous = replace(edit watch.walk, watch.topic.walk(diff.after))
   if watch.walk.spans != previous.spans {
     @readers.remove(name, previous.spans)
     @readers.add(name, watch.walk.spans)
@@ -134,18 +136,25 @@ fn Watchlist.rewire(edit self, name: Str, diff: Diff) -> Report? {
 }
 
 // README.md's limits, in its own numbers. This checks `refusal`, so the two mustn't be merged.
-pub spec fn Watchlist.reason_to_refuse(self, name: Str, query: Query) -> Refusal? {
+pub spec fn Watchlist.reason_to_refuse(self, name: Str, topic: Topic) -> Refusal? {
   if @watches.has(name) { return :name_taken }
   if @watches.size + 1 > 1024 { return :too_many_watches }
-  if bytes_watched(SpecMap.of(@watches)) + value_size(query) > 64 * 1024 { return :too_many_bytes }
+  if bytes_watched(SpecMap.of(@watches)) + value_size(topic) > 64 * 1024 { return :too_many_bytes }
   none
 }
 
 spec fn bytes_watched(watches: SpecMap<Text, Watch>) -> Int {
-  watches.entry_list().sum(entry => value_size(entry.value.query))
+  watches.entry_list().sum(entry => value_size(entry.value.topic))
 }
 
-spec fn value_size(query: Query) -> Int { query.shape.count * query.shape.word_size }
+spec fn value_size(topic: Topic) -> Int {
+  match topic {
+    :plain(value) => value.shape.count * value.shape.word_size
+    :collection(objects) => {
+      objects.limit * (2 + objects.fields.sum(field => field.shape.count * field.shape.word_size))
+    }
+  }
+}
 
 pub spec fn Watchlist.only_watch_differs(self, before: Watchlist, name: Str) -> Bool {
   every other: Text {
@@ -159,7 +168,7 @@ pub spec fn Watchlist.is_current(self, memory: Snapshot) -> Bool {
 }
 
 spec fn Watch.is_current(self, memory: Snapshot) -> Bool {
-  @query.is_fresh(memory, @walk.reading) and @query.depends_only_on(memory, @walk.spans)
+  @topic.is_fresh(memory, @walk.reading) and @topic.depends_only_on(memory, @walk)
 }
 
 // The watches are the same ones as before, and `changes` has exactly the readings that differ.
@@ -172,7 +181,7 @@ pub spec fn Watchlist.differs_by(self, before: Watchlist, changes: Changes) -> B
 spec fn is_change(before: Watch?, after: Watch?, change: Report?) -> Bool {
   was = before else return after is none and change is none
   now = after else return false
-  now.query == was.query
+  now.topic == was.topic
     and if now.walk.reading == was.walk.reading {
       change is none
     } else {
@@ -185,7 +194,7 @@ proof fn unreached_watch_holds(watch: Watch, diff: Diff) {
   require every page in diff.changed_pages { not reaches(watch.walk.spans, page) }
   claim watch.is_current(diff.after)
 
-  walk_still_holds(watch.query, watch.walk, diff.before, diff.after)
+  walk_still_holds(watch.topic, watch.walk, diff.before, diff.after)
 }
 
 // What the claims of `advance` mean for a subscriber, in terms of the game's memory alone.
@@ -199,17 +208,17 @@ pub proof fn reports_are_true_and_new(
   require was.is_current(diff.before), now.is_current(diff.after), now.differs_by(was, changes)
   require was.watches.has(name)
 
-  spec query = was.watches[name].query
+  spec topic = was.watches[name].topic
 
   // A report is true now, and wasn't a frame ago. So a chain that stays broken isn't reported
   // again.
   claim if changes.get(name) is some(report) {
     reading = now.watches[name].walk.reading
     report.leads(was.watches[name].walk.reading, reading)
-      and query.is_fresh(diff.after, reading)
-      and not query.is_fresh(diff.before, reading)
+      and topic.is_fresh(diff.after, reading)
+      and not topic.is_fresh(diff.before, reading)
   }
 
   // Silence means that what the tool was last told is still true.
-  claim changes.has(name) or query.is_fresh(diff.after, was.watches[name].walk.reading)
+  claim changes.has(name) or topic.is_fresh(diff.after, was.watches[name].walk.reading)
 }

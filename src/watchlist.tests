@@ -1,4 +1,4 @@
-import ./helpers { memory_after, query_of }
+import ./helpers { collect, memory_after, query_of }
 
 // A watchlist, and everything that the emulator has sent so far.
 type Game { watchlist: Watchlist = Watchlist(), lines: List<Text> }
@@ -6,7 +6,7 @@ type Game { watchlist: Watchlist = Watchlist(), lines: List<Text> }
 fn Game.memory(self) -> Snapshot { memory_after(@lines.map(line => line[..])) }
 
 fn Game.watch(edit self, name: Str, shape: Str, chain: Str) -> Reading {
-  @watchlist.add(name, query_of(shape, chain), @memory())
+  @watchlist.add(name, :plain(query_of(shape, chain)), @memory())
 }
 
 fn Game.frame(edit self, lines: [Str]) -> List<(Text, Report)> {
@@ -54,10 +54,10 @@ test "a tool may have 1,024 watches" {
   memory = memory_after([])
   var watchlist = Watchlist()
   for number in 0..1024 {
-    _ = watchlist.add("w{number}", query_of("u8", "0x2000"), memory)
+    _ = watchlist.add("w{number}", :plain(query_of("u8", "0x2000")), memory)
   }
 
-  expect watchlist.add("more", query_of("u8", "0x2000"), memory) fails :too_many_watches
+  expect watchlist.add("more", :plain(query_of("u8", "0x2000")), memory) fails :too_many_watches
 }
 
 test "a tool's watches may read 64 KiB in all" {
@@ -65,4 +65,22 @@ test "a tool's watches may read 64 KiB in all" {
   _ = game.watch("most", "u8[65535]", "0")
   expect game.watch("two", "u16", "0x2000") fails :too_many_bytes
   expect game.watch("one", "u8", "0x2000") == :value([0])
+}
+
+test "a collection is one of the 1,024 watches" {
+  memory = memory_after([])
+  topic = Topic.collection(collect("list 0x2000 0 9 u8@2"))
+  var watchlist = Watchlist()
+  for number in 0..1024 { _ = watchlist.add("c{number}", topic, memory) }
+  expect watchlist.add("more", topic, memory) fails :too_many_watches
+  expect watchlist.add("more", :plain(query_of("u8", "0")), memory) fails :too_many_watches
+}
+
+test "a collection counts for the same bytes, whatever its kind or its size" {
+  (kind, count) = each(("array", ""), ("array", "u32 0x2000"), ("table", ""), ("list", ""))
+  var game = Game { lines: [] }
+  objects = collect("{kind} 0x2000 2 1000 u32:0[15]@0,u16@0,u8@0 {count}")
+  _ = game.watchlist.add("most", :collection(objects), game.memory())
+  expect game.watch("rest", "u8[537]", "0") fails :too_many_bytes
+  expect game.watch("rest", "u8[536]", "0") == :broken
 }

@@ -1,0 +1,51 @@
+// What one watch follows: a plain value, or a collection.
+must not panic
+
+import ./collection { Collection }
+import ./memory { Snapshot }
+import ./query { Query, Walk }
+import ./reading { Reading }
+
+pub type Topic = plain(Query) | collection(Collection)
+
+pub fn Topic.walk(self, memory: Snapshot) -> Walk {
+  claim @is_fresh(memory, result.reading)
+  claim @depends_only_on(memory, result)
+
+  match self {
+    :plain(value) => value.walk(memory)
+    :collection(objects) => objects.walk(memory)
+  }
+}
+
+// What this counts for, towards a tool's limit.
+pub fn Topic.byte_count(self) -> Int {
+  match self {
+    :plain(value) => value.shape.byte_count()
+    :collection(objects) => objects.byte_count()
+  }
+}
+
+pub spec fn Topic.is_fresh(self, memory: Snapshot, reading: Reading) -> Bool {
+  match self {
+    :plain(value) => value.is_fresh(memory, reading)
+    :collection(objects) => objects.is_fresh(memory, reading)
+  }
+}
+
+pub spec fn Topic.depends_only_on(self, memory: Snapshot, walk: Walk) -> Bool {
+  match self {
+    :plain(value) => value.depends_only_on(memory, walk.spans)
+    :collection(objects) => objects.depends_only_on(memory, walk)
+  }
+}
+
+// If none of a walk's bytes has changed, there's no need to walk again.
+pub proof fn walk_still_holds(topic: Topic, walk: Walk, before: Snapshot, after: Snapshot) {
+  require topic.is_fresh(before, walk.reading), topic.depends_only_on(before, walk)
+  require before.agrees_on(after, walk.spans)
+  claim topic.is_fresh(after, walk.reading)
+  claim topic.depends_only_on(after, walk)
+
+  if topic is :plain(value) { query.walk_still_holds(value, walk, before, after) }
+}
