@@ -19,7 +19,22 @@ data Subject {
   count: Int?,
 }
 
-data ModelWatch { subject: Subject, last_line: Text }
+type Kind = array | table | list
+
+// A collection. Its address is that of `start`, and each field's base is its offset.
+data Group {
+  kind: Kind,
+  start: Subject,
+  step: Int,
+  limit: Int,
+  fields: List<Subject>,
+  count: Subject?,
+}
+
+type Wanted = one(Subject) | group(Group)
+
+// The lines are those that a new watch would have been sent at the end of the last frame.
+data ModelWatch { wanted: Wanted, last_lines: List<Text> }
 
 data Model {
   history: List<Action> = [],
@@ -58,21 +73,81 @@ fn Replay.number(self, address: Int, size: Int) -> Int? {
   total
 }
 
-fn Replay.line(self, name: Str, subject: Subject) -> Text {
-  var address = subject.base, line = "value {name}"
+fn Replay.address(self, subject: Subject) -> Int? {
+  var address = subject.base
   for offset in subject.offsets {
-    pointer = @number(address, 2) else return "broken {name}\n"
-    if pointer == 0 { return "broken {name}\n" }
+    pointer = try @number(address, 2)
+    if pointer == 0 { return none }
     address = pointer + offset
   }
 
+  address
+}
+
+fn Replay.numbers(self, subject: Subject) -> Text? {
+  address = try @address(subject)
+  var text = ""
   for index in 0..(subject.count else 1) {
-    word =
-      @number(address + index * subject.word_size, subject.word_size) else return "broken {name}\n"
-    line.add(" {subject.number_in(word)}")
+    word = try @number(address + index * subject.word_size, subject.word_size)
+    text.add(" {subject.number_in(word)}")
   }
 
-  line + "\n"
+  text
+}
+
+fn Replay.lines(self, name: Str, wanted: Wanted) -> List<Text> {
+  match wanted {
+    :one(subject) => if @numbers(subject) is some(text) { return ["value {name}{text}\n"] }
+    :group(group) => if @objects(group) is some((objects, ending)) {
+      var lines: List<Text> = ["rows {name} {objects.size} {ending}\n"]
+      for number, object in objects {
+        lines.push("row {name} {number}{@fields(group, object) else " broken"}\n")
+      }
+
+      return lines
+    }
+  }
+
+  ["broken {name}\n"]
+}
+
+// Where each row's object is, and the ending.
+fn Replay.objects(self, group: Group) -> (List<Int?>, Text)? {
+  start = try @address(group.start)
+  if @place(start) is none { return none }
+  var objects = List<Int?>()
+  if group.kind is :list {
+    var next = @number(start, 2)
+    while next is some(pointer) {
+      if pointer == 0 { return (objects, "all") }
+      if objects.has(next) { return (objects, "loop") }
+      if objects.size == group.limit { return (objects, "more") }
+      objects.push(pointer)
+      next = @number(pointer + group.step, 2)
+    }
+
+    return (objects, "broken")
+  }
+
+  var size = group.limit
+  if group.count is some(count) { size = try (try @numbers(count)).trim().to_int() }
+  for number in 0..size {
+    if number == group.limit { return (objects, "more") }
+    slot = start + number * group.step
+    object: Int? = if group.kind is :array { slot } else { @number(slot, 2) }
+    objects.push(if object == 0 { none } else { object })
+  }
+
+  (objects, "all")
+}
+
+fn Replay.fields(self, group: Group, object: Int?) -> Text? {
+  var text = ""
+  for field in group.fields {
+    text.add(try @numbers(Subject { ..field, base: (try object) + field.base }))
+  }
+
+  text
 }
 
 // Reads the bits from the highest down. In a signed number, the highest is worth minus one.
@@ -87,19 +162,35 @@ fn Subject.number_in(self, word: Int) -> Int {
   total
 }
 
-// The shape and the address, as a tool writes them.
-fn Subject.text(self) -> Text {
-  var shape = "{if @is_signed { "i" } else { "u" }}{8 * @word_size}", address = "{@base}"
+fn Subject.shape_text(self) -> Text {
+  var shape = "{if @is_signed { "i" } else { "u" }}{8 * @word_size}"
   if @bits is some((low, high)) {
     shape.add(if low == high { ":{low}" } else { ":{low}-{high}" })
   }
 
   if @count is some(count) { shape.add("[{count}]") }
+  shape
+}
+
+fn Subject.address_text(self) -> Text {
+  var address = "{@base}"
   for offset in @offsets {
     address = "[{address}]{if offset < 0 { "" } else { "+" }}{offset}"
   }
 
-  "{shape} {address}"
+  address
+}
+
+fn Wanted.request(self, name: Str) -> Text {
+  match self {
+    :one(subject) => "watch {name} {subject.shape_text()} {subject.address_text()}"
+    :group(Group { kind, start, step, limit, fields, count }) => {
+      var line = "collect {name} {kind.name} {start.address_text()} {step} {limit} "
+      line.add(fields.map(field => "{field.shape_text()}@{field.base}").join(","))
+      if count is some(subject) { line.add(" {subject.shape_text()} {subject.address_text()}") }
+      line
+    }
+  }
 }
 
 // Kinds of watch that a game could draw and yet never test, because they were always broken.
@@ -116,12 +207,24 @@ fn rarities_in(subject: Subject, line: Str) -> List<Rarity> {
   )
 }
 
+// Names a collection's line by its kind and what it says, such as "list ends loop".
+fn sort_of_line(group: Group, line: Str) -> Text {
+  group.kind.name + match line.words().list() {
+    ["rows", _, _, ending] => " ends {ending}"
+    ["row", _, _, "broken"] => " row breaks"
+    ["row", ..] => " row reads"
+    else => " breaks"
+  }
+}
+
 // Takes the same random steps in the hub and in the model.
 type Trial {
   rng: random.Rng,
+  has_collections: Bool,
   hub: Hub = Hub(),
   model: Model = Model {},
   reported: Set<Rarity> = Set(),
+  reported_sorts: Set<Text> = Set(),
 }
 
 fn Trial.near_edge(edit self) -> Int {
@@ -184,6 +287,34 @@ fn Trial.random_subject(edit self) -> Subject {
   }
 }
 
+// Most of a collection's chains are short, so that it's seldom broken as a whole.
+fn Trial.random_anchor(edit self) -> Subject {
+  var subject = Subject { ..@random_subject(), is_signed: false, count: none }
+  if @rng.below(4) > 0 { subject.offsets.truncate(@rng.below(2)) }
+  subject
+}
+
+fn Trial.random_distance(edit self) -> Int { [0, 0, 0, 1, 2, 0x100, 0x2000, 0xFFFF][@rng.below(8)] }
+
+fn Trial.random_group(edit self) -> Group {
+  kind = Kind.all[@rng.below(3)]
+  var fields = List<Subject>()
+  for _ in 0..[1, 1, 2, 3, 16][@rng.below(5)] {
+    field = @random_subject()
+    count = field.count.map(items => 1 + items % 4)
+    fields.push(Subject { ..field, base: @random_distance(), offsets: [], count })
+  }
+
+  Group {
+    kind,
+    start: @random_anchor(),
+    step: @random_distance(),
+    limit: [1, 2, 3, 12][@rng.below(4)],
+    fields,
+    count: if kind is not :list and @rng.below(2) == 0 { @random_anchor() } else { none },
+  }
+}
+
 fn Trial.toggle_watch(edit self) {
   id = ToolId(@rng.below(tool_count))
   name = "w{@rng.below(8)}"
@@ -193,11 +324,12 @@ fn Trial.toggle_watch(edit self) {
     return
   }
 
-  subject = @random_subject()
-  @hub.answer(id, parse.request("watch {name} {subject.text()}"))
-  last_line = replay(@model.finished).line(name, subject)
-  expect @output(id) == last_line
-  @model.watches[id][name] = ModelWatch { subject, last_line }
+  is_group = @has_collections and @rng.below(4) > 0
+  wanted: Wanted = if is_group { :group(@random_group()) } else { :one(@random_subject()) }
+  @hub.answer(id, parse.request(wanted.request(name)))
+  last_lines = replay(@model.finished).lines(name, wanted)
+  expect @output(id) == last_lines.join("")
+  @model.watches[id][name] = ModelWatch { wanted, last_lines }
 }
 
 fn Trial.end_frame(edit self, number: Int) {
@@ -208,13 +340,17 @@ fn Trial.end_frame(edit self, number: Int) {
     var expected = ""
     for name in @model.watches[id].keys().sorted() {
       edit watch = @model.watches[id][name]
-      line = state.line(name, watch.subject)
-      if line != watch.last_line {
+      lines = state.lines(name, watch.wanted)
+      for line in lines {
+        if watch.last_lines.has(line) { continue }
         expected.add(line)
-        @reported.extend(rarities_in(watch.subject, line))
+        match watch.wanted {
+          :one(subject) => @reported.extend(rarities_in(subject, line))
+          :group(group) => @reported_sorts.add(sort_of_line(group, line))
+        }
       }
 
-      watch.last_line = line
+      watch.last_lines = lines
     }
 
     expect @output(id) == if expected == "" { "" } else { "frame {number}\n{expected}end\n" }
@@ -228,9 +364,8 @@ fn Trial.restart_emulator(edit self) {
   for id in 0..tool_count { expect @output(id) == "offline\nonline\n" }
 }
 
-// Returns the rare kinds of watch for which a frame reported a value.
-fn play_game(seed: Int) -> Set<Rarity> {
-  var trial = Trial { rng: random.new(seed) }
+fn play_game(seed: Int, has_collections: Bool = false) -> Trial {
+  var trial = Trial { rng: random.new(seed), has_collections }
   expect trial.hub.attach_emulator()
   for id in 0..tool_count {
     expect trial.hub.add_tool() == id and trial.output(id) == "online\n"
@@ -249,13 +384,29 @@ fn play_game(seed: Int) -> Set<Rarity> {
     for id in 0..tool_count { expect not trial.hub.has_output(id) }
   }
 
-  trial.reported
+  trial
 }
 
 test "tools are told exactly what walking every chain at every frame's end would tell them" {
   set_time_limit(120s)
   first_seed = each(0, 10, 20)
   var reported = Set<Rarity>()
-  for seed in first_seed..first_seed + 10 { reported.add_all(play_game(seed)) }
+  for seed in first_seed..first_seed + 10 { reported.add_all(play_game(seed).reported) }
   expect reported == Set.of(Rarity.all)
+}
+
+test "of a collection, tools are told exactly the lines of a fresh walk that they don't have" {
+  set_time_limit(120s)
+  first_seed = each(0, 10, 20)
+  var sorts = Set<Text>()
+  for seed in first_seed..first_seed + 10 {
+    sorts.add_all(play_game(seed, has_collections: true).reported_sorts)
+  }
+
+  expect sorts.has("list ends loop") and sorts.has("list ends broken")
+  for kind in Kind.all {
+    for event in ["ends all", "ends more", "row reads", "row breaks", "breaks"] {
+      expect sorts.has("{kind.name} {event}")
+    }
+  }
 }
