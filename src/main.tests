@@ -748,3 +748,32 @@ test "a list may have 1,024 rows" {
     expect changes_in(3, "write 0x3FFC 0030\n") == "rows b 1024 loop\n"
   })
 }
+
+// The first frames of a collection whose rows all hold the frame's number.
+fn counting_frames(frame_count: Size, size: Size) -> Text {
+  var text = ""
+  for n in 0..frame_count {
+    text.add("frame {n}\n")
+    if n == 0 { text.add("rows e {size} all\n") }
+    for row in 0..size { text.add("row e {row} {n}\n") }
+    text.add("end\n")
+  }
+
+  text
+}
+
+test "a tool that falls behind on a collection holds nobody up, and gets only whole frames" {
+  with_game(() => {
+    expect send("stalled", "subscribe\ncollect e array 0x2000 0 1024 u8@0\n")
+      == "online\nbroken e\n"
+    expect ask("collect e array 0x2000 0 1 u8@0") == "broken e\n"
+    expect play(List.filled_by(75, n => "write 0x2000 {n.hex(2)}\nframe {n}\n").join(""))
+      == counting_frames(75, 1)
+
+    reply = write_bytes_until("stalled", "", 10s, _ => false)
+    heard = reply.bytes().utf8_lossy()
+    frame_count = heard.count("end\n")
+    expect heard == counting_frames(frame_count, 1024) + "error too_slow\n"
+    expect frame_count >= 60 and reply.is_closed()  // An outbox holds 60 of these frames.
+  })
+}

@@ -26,7 +26,9 @@ fn main() {
   var game = connect(port, "publish", "ok")
   burst_of_frames(game.socket, port)
   for dismissal in Dismissal.all { dismissed_tool(edit game.connection, port, dismissal) }
-  fullest_hub(edit game.connection, port)
+  var tools = List.filled_by(tool_count, _ => connect(port, "subscribe", "online"))
+  longest_lists(edit game.connection, edit tools)
+  fullest_hub(edit game.connection, edit tools)
 
   if exec.stop(server, :term, 10s) is not :exited(0) { panic("the hub didn't stop cleanly") }
 }
@@ -169,12 +171,47 @@ fn play(edit game: Connection, port: net.Port, frame_count: Int) {
   }
 }
 
+// Every tool has as many of the longest lists as it may. Each frame turns them round, so that every
+// row changes and the last pointer leads back to the first row.
+fn longest_lists(edit game: Connection, edit tools: [Client]) {
+  names = List.filled_by(21, number => number.zero_pad(64))
+  for edit tool in tools {
+    for name in names {
+      tool.connection.send("collect {name} list 0x2100 0 1024 u8@2\n")
+    }
+
+    for name in names { hear(edit tool.connection, ["rows {name} 0 all"]) }
+  }
+
+  ring = List.filled_by(1024, n => u16_hex(0x4000 + (n + 1) % 1024 * 4) + u16_hex(n))
+  game.send("write 0x4000 {ring.join("")}\n")
+  for frame in 0..2 {
+    game.send("write 0x2100 {u16_hex(0x4000 + 4 * frame)}\nframe {frame}\n")
+    var expected = "frame {frame}\n"
+    for name in names {
+      if frame == 0 { expected.add("rows {name} 1024 loop\n") }
+      for row in 0..1024 { expected.add("row {name} {row} {(row + frame) % 256}\n") }
+    }
+
+    expected.add("end\n")
+    for edit tool in tools {
+      if tool.connection.read_exact(expected.size) != expected { panic("a list's rows were wrong") }
+    }
+  }
+
+  for edit tool in tools {
+    for name in names { tool.connection.send("unwatch {name}\n") }
+    for name in names { hear(edit tool.connection, ["removed {name}"]) }
+  }
+}
+
+fn u16_hex(number: Int) -> Text { "{(number % 256).hex(2)}{(number / 256).hex(2)}" }
+
 // Every tool has all the watches and bytes that it may, with the longest names and chains. Each
 // frame rewrites all of the banks, and moves every pointer of every chain.
-fn fullest_hub(edit game: Connection, port: net.Port) {
+fn fullest_hub(edit game: Connection, edit tools: [Client]) {
   names = List.filled_by(watch_count, number => number.zero_pad(64))
   chain = "{"[".repeat(16)}0x3000{"]".repeat(16)}+2"
-  var tools = List.filled_by(tool_count, _ => connect(port, "subscribe", "online"))
   for edit tool in tools {
     tool.connection.send(names.map(name => "watch {name} u8[64] {chain}\n").join(""))
     for name in names { hear(edit tool.connection, ["broken {name}"]) }
@@ -191,7 +228,7 @@ fn fullest_hub(edit game: Connection, port: net.Port) {
     var node = 0x3000
     for hop in 0..16 {
       next = start + 0xFF + hop * 0x200
-      game.send("write {node} {(next % 256).hex(2)}{(next / 256).hex(2)}\n")
+      game.send("write {node} {u16_hex(next)}\n")
       node = next
     }
 
