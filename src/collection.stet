@@ -4,7 +4,7 @@ must not panic
 import ./memory { Address, Snapshot, Span, address_count }
 import ./query { Chain, Query, Walk, null, pointer_size }
 import ./reading { Ending, Reading, Row }
-import ./shape { Shape }
+import ./shape { Shape, items_still_hold }
 
 const max_rows = 1024
 const max_fields = 16
@@ -39,6 +39,10 @@ pub fn Collection.walk(self, memory: Snapshot) -> Walk {
   claim @is_fresh(memory, result.reading)
   claim @depends_only_on(memory, result)
 
+  // No pointer or count, however corrupt, gives more rows than the limit or makes a walk endless.
+  claim if result.reading is :rows(rows, _) { rows.size <= @limit }
+  claim terminates
+
   var spans = List<Span>()
   start = @chain.locate(memory, edit spans) else return Walk { reading: :broken, spans }
   reading = match @layout {
@@ -57,20 +61,41 @@ fn Collection.read_slots(
   count: Count?,
   edit spans: List<Span>,
 ) -> Reading {
+  claim every other: Snapshot {
+    if memory.agrees_on(other, spans) {
+      memory.agrees_on(other, old spans) and @describes_slots(other, start, count, result)
+    }
+  }
+
   wanted = match count {
-    some(query) => query.first_number(memory, edit spans) else return :broken
+    some(query) => query.only_number(memory, edit spans) else return :broken
     none => @limit
   }
 
   var rows = List<Row>()
   for number in 0..min(wanted, @limit) {
+    invariant rows.size == number
+    invariant every other: Snapshot {
+      if memory.agrees_on(other, spans) {
+        memory.agrees_on(other, old spans)
+          and @slots_wanted(other, count) == wanted
+          and every done, row in rows { row == @slot_row(other, start + done * @step) }
+      }
+    }
+
     rows.push(@read_slot(memory, start + number * @step, edit spans))
   }
 
   :rows(rows, if wanted > @limit { :more } else { :all })
 }
 
-fn Collection.read_slot(self, memory: Snapshot, slot: Int, edit spans: List<Span>) -> Row {
+fn Collection.read_slot(self, memory: Snapshot, slot: Size, edit spans: List<Span>) -> Row {
+  claim every other: Snapshot {
+    if memory.agrees_on(other, spans) {
+      memory.agrees_on(other, old spans) and result == @slot_row(other, slot)
+    }
+  }
+
   if @layout is :array(_) {
     return @read_object(memory, try Address.of(slot), edit spans)
   }
@@ -80,8 +105,27 @@ fn Collection.read_slot(self, memory: Snapshot, slot: Int, edit spans: List<Span
 }
 
 fn Collection.read_list(self, memory: Snapshot, start: Address, edit spans: List<Span>) -> Reading {
+  claim every other: Snapshot {
+    if memory.agrees_on(other, spans) {
+      memory.agrees_on(other, old spans) and @describes_list(other, start, result)
+    }
+  }
+
   var rows = List<Row>(), visited = Set<Address>(), link: Int = start
   loop {
+    decreases @limit - rows.size
+    invariant rows.size <= @limit and visited.size == rows.size
+    invariant every other: Snapshot {
+      if memory.agrees_on(other, spans) {
+        memory.agrees_on(other, old spans)
+          and @list_begins_with(other, start, rows)
+          and @list_pointer(other, start, rows.size) == pointer_at(other, link)
+          and every address: Address {
+            visited.has(address) == @is_among_first(other, start, rows.size, address)
+          }
+      }
+    }
+
     object = read_pointer(memory, link, edit spans) else return :rows(rows, :broken)
     if object == null { return :rows(rows, :all) }
     if not visited.add(object) { return :rows(rows, :loop) }
@@ -92,17 +136,42 @@ fn Collection.read_list(self, memory: Snapshot, start: Address, edit spans: List
 }
 
 fn Collection.read_object(self, memory: Snapshot, object: Address, edit spans: List<Span>) -> Row {
+  claim every other: Snapshot {
+    if memory.agrees_on(other, spans) {
+      memory.agrees_on(other, old spans) and result == @object_row(other, object)
+    }
+  }
+
   var numbers = List<Int>()
-  for field in @fields {
+  for at, field in @fields {
+    invariant every other: Snapshot {
+      if memory.agrees_on(other, spans) {
+        memory.agrees_on(other, old spans) and numbers == @first_fields(other, object, at)
+      }
+    }
+
     start = try Address.of(object + field.offset)
     spans.push(Span { start, size: field.shape.byte_count() })
-    numbers.append(try field.shape.read(memory, start))
+    items = field.shape.read(memory, start)
+    prove every other: Snapshot {
+      if memory.agrees_on(other, spans) { items == field.shape.items_at(other, start) }
+    } by {
+      items_still_hold(field.shape, start, items, memory, other)
+    }
+
+    numbers.append(try items)
   }
 
   numbers
 }
 
 fn read_pointer(memory: Snapshot, at: Int, edit spans: List<Span>) -> Address? {
+  claim every other: Snapshot {
+    if memory.agrees_on(other, spans) {
+      memory.agrees_on(other, old spans) and result == pointer_at(other, at)
+    }
+  }
+
   spans.push(Span { start: try Address.of(at), size: pointer_size })
   Address(try memory.word(at, pointer_size))
 }
@@ -139,7 +208,7 @@ spec fn Collection.describes_slots(
 }
 
 spec fn Collection.slots_wanted(self, memory: Snapshot, count: Count?) -> Int? {
-  if count is some(query) { query.first_number_in(memory) } else { @limit }
+  if count is some(query) { query.only_number_in(memory) } else { @limit }
 }
 
 spec fn Collection.slot_row(self, memory: Snapshot, slot: Int) -> [Int]? {
@@ -165,8 +234,18 @@ spec fn Collection.list_begins_with(self, memory: Snapshot, start: Int, rows: [R
 spec fn Collection.ending_at(self, memory: Snapshot, start: Int, number: Int) -> Ending? {
   pointer = @list_pointer(memory, start, number) else return :broken
   if pointer == 0 { return :all }
-  if any earlier in 0..number { @list_pointer(memory, start, earlier) == pointer } { return :loop }
+  if @is_among_first(memory, start, number, pointer) { return :loop }
   if number >= @limit { :more } else { none }
+}
+
+spec fn Collection.is_among_first(
+  self,
+  memory: Snapshot,
+  start: Int,
+  count: Int,
+  object: Int,
+) -> Bool {
+  any number in 0..count { @list_pointer(memory, start, number) == object }
 }
 
 // The pointer that leads to this row of a list.
@@ -176,6 +255,7 @@ spec fn Collection.list_pointer(self, memory: Snapshot, start: Int, number: Int)
 }
 
 spec fn pointer_at(memory: Snapshot, at: Int) -> Int? {
+  if not (0 <= at < 0xFFFF) { return none }
   Int(try memory.get(at)) + 256 * Int(try memory.get(at + 1))
 }
 
@@ -184,8 +264,38 @@ spec fn Collection.object_row(self, memory: Snapshot, object: Int) -> [Int]? {
 }
 
 spec fn Collection.first_fields(self, memory: Snapshot, object: Int, count: Int) -> [Int]? {
+  claim if result is not none {
+    every at, field in @fields {
+      at >= count or field.shape.items_at(memory, object + field.offset) is not none
+    }
+  }
+
   if count <= 0 { return [] }
   field = try @fields.get(count - 1)
   earlier = try @first_fields(memory, object, count - 1)
   earlier + (try field.shape.items_at(memory, object + field.offset))
+}
+
+// `is_fresh` leaves no choice of size, ending or rows.
+pub proof fn only_one_reading_is_fresh(
+  objects: Collection,
+  memory: Snapshot,
+  a: Reading,
+  b: Reading,
+) {
+  claim if objects.is_fresh(memory, a) and objects.is_fresh(memory, b) { a == b }
+}
+
+pub proof fn no_object_is_listed_twice(
+  list: Collection,
+  memory: Snapshot,
+  rows: List<Row>,
+  ending: Ending,
+) {
+  require list.layout is :list, list.is_fresh(memory, :rows(rows, ending))
+  claim list.chain.address_in(memory) is some(start) and every number, row in rows {
+    list.list_pointer(memory, start, number) is some(object)
+      and row == list.object_row(memory, object)
+      and every earlier in 0..number { list.list_pointer(memory, start, earlier) != object }
+  }
 }

@@ -61,5 +61,6 @@ pub spec fn Snapshot.agrees_on(self, other: Snapshot, spans: [Span]) -> Bool {
 // The little-endian number in `size` bytes. It checks `word`, so it mustn't call that.
 pub spec fn Snapshot.number_at(self, address: Int, size: Int) -> Int? {
   if size <= 0 { return 0 }
+  if not (0 <= address <= 0xFFFF) { return none }
   Int(try @get(address)) + 256 * (try @number_at(address + 1, size - 1))
 }

@@ -45,14 +45,30 @@ pub fn Query.walk(self, memory: Snapshot) -> Walk {
 
 // Returns where the chain leads, unless a `u8` watch of it would be broken.
 pub fn Chain.locate(self, memory: Snapshot, edit spans: List<Span>) -> Address? {
-  walk = Query { chain: self, shape: one_byte }.walk(memory)
+  claim every other: Snapshot {
+    if memory.agrees_on(other, spans) {
+      memory.agrees_on(other, old spans) and result == @address_in(other)
+    }
+  }
+
+  query = Query { chain: self, shape: one_byte }
+  walk = query.walk(memory)
+  proof walk_holds_elsewhere(query, walk, memory)
   spans.extend(walk.spans)
   if walk.reading is :broken { return none }
   Address(walk.spans[@offsets.size].start)
 }
 
-pub fn Query.first_number(self, memory: Snapshot, edit spans: List<Span>) -> Int? {
+pub fn Query.only_number(self, memory: Snapshot, edit spans: List<Span>) -> Int? {
+  proved require @shape.count == 1
+  claim every other: Snapshot {
+    if memory.agrees_on(other, spans) {
+      memory.agrees_on(other, old spans) and result == @only_number_in(other)
+    }
+  }
+
   walk = @walk(memory)
+  proof walk_holds_elsewhere(self, walk, memory)
   spans.extend(walk.spans)
   if walk.reading is :value(items) { items[0] } else { none }
 }
@@ -82,7 +98,7 @@ pub spec fn Chain.address_in(self, memory: Snapshot) -> Int? {
   if memory.get(end) is none { none } else { end }
 }
 
-pub spec fn Query.first_number_in(self, memory: Snapshot) -> Int? {
+pub spec fn Query.only_number_in(self, memory: Snapshot) -> Int? {
   @shape.item_at(memory, try @chain.target_after(memory, @chain.offsets.size), 0)
 }
 
@@ -134,6 +150,17 @@ pub proof fn walk_still_holds(query: Query, walk: Walk, before: Snapshot, after:
 
   // Each pointer is unchanged, so the chain ends in the same place, whose bytes are unchanged too.
   same_route(query, walk.spans, before, after, query.chain.offsets.size)
+}
+
+proof fn walk_holds_elsewhere(query: Query, walk: Walk, memory: Snapshot) {
+  require query.is_fresh(memory, walk.reading), query.depends_only_on(memory, walk.spans)
+  claim every other: Snapshot {
+    if memory.agrees_on(other, walk.spans) {
+      query.is_fresh(other, walk.reading) and query.depends_only_on(other, walk.spans)
+    }
+  } by {
+    walk_still_holds(query, walk, memory, other)
+  }
 }
 
 proof fn same_route(query: Query, spans: [Span], before: Snapshot, after: Snapshot, hops: Int) {

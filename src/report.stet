@@ -13,6 +13,8 @@ pub fn Report.whole(reading: Reading) -> Report { Report.between(:broken, readin
 
 // For a tool that already has `known`.
 pub fn Report.between(known: Reading, reading: Reading) -> Report {
+  claim result.leads(known, reading)
+
   match reading {
     :value(items) => :value(items)
     :rows(rows, _) => {
@@ -29,8 +31,12 @@ fn heading_of(reading: Reading) -> Heading? {
 }
 
 fn changed_rows(known: Reading, rows: [Row]) -> List<RowLine> {
+  claim are_lines_for(result, known, rows)
+
   var lines = List<RowLine>()
   for number, row in rows {
+    invariant are_lines_for(lines, known, rows[..number])
+
     is_known = known is :rows(had, _) and number < had.size and had[number] == row
     if not is_known { lines.push(RowLine { number, row }) }
   }
@@ -41,6 +47,8 @@ fn changed_rows(known: Reading, rows: [Row]) -> List<RowLine> {
 // This report takes a tool from `known` to `reading`. It checks the code above, so it mustn't call
 // that.
 pub spec fn Report.leads(self, known: Reading, reading: Reading) -> Bool {
+  opaque
+
   match self {
     :value(items) => reading == :value(items)
     :rows(heading, lines) => {
@@ -62,7 +70,9 @@ spec fn is_heading_for(heading: Heading?, known: Reading, size: Int, ending: End
 
 // The lines are in numerical order, each is true and new, and no row that's new is left out.
 spec fn are_lines_for(lines: [RowLine], known: Reading, rows: [Row]) -> Bool {
-  every at in 1..lines.size { lines[at - 1].number < lines[at].number }
+  every at, line in lines {
+    every earlier in 0..at { lines[earlier].number < line.number }
+  }
     and every line in lines {
       0 <= line.number < rows.size
         and line.row == rows[line.number]
@@ -75,4 +85,33 @@ spec fn are_lines_for(lines: [RowLine], known: Reading, rows: [Row]) -> Bool {
 
 spec fn has_row(reading: Reading, number: Int, row: Row) -> Bool {
   reading is :rows(rows, _) and 0 <= number < rows.size and rows[number] == row
+}
+
+// A tool that applies each line has exactly the new rows, and no line told it what it had.
+pub proof fn applied_lines_give_the_rows(
+  known: Reading,
+  rows: List<Row>,
+  ending: Ending,
+  heading: Heading?,
+  lines: List<RowLine>,
+) {
+  require Report.rows(heading, lines).leads(known, :rows(rows, ending))
+  claim (heading else heading_of(known)) == Heading { size: rows.size, ending }
+  claim every number, row in rows { has_row_after(known, lines, number, row) }
+
+  claim heading is none or heading != heading_of(known)
+  claim every at, line in lines { not has_row_after(known, lines[..at], line.number, line.row) }
+}
+
+// Whether a tool that knew `known` has this row, once it has applied these lines in turn.
+spec fn has_row_after(known: Reading, lines: [RowLine], number: Int, row: Row) -> Bool {
+  claim if every line in lines { line.number != number } { result == has_row(known, number, row) }
+  claim if every line in lines { line.number != number or line.row == row }
+      and any line in lines { line.number == number } {
+    result
+  }
+
+  last = lines.last() else return has_row(known, number, row)
+  if last.number == number { return last.row == row }
+  has_row_after(known, lines[..lines.size - 1], number, row)
 }

@@ -1,7 +1,7 @@
 // How the bytes at the end of a chain become numbers.
 must not panic
 
-import ./memory { Snapshot, Target, WordSize, address_count }
+import ./memory { Snapshot, Span, Target, WordSize, address_count }
 
 pub type ItemCount = Int where 1 <= it <= address_count
 type ItemIndex = Int where 0 <= it < address_count
@@ -67,4 +67,18 @@ spec fn Shape.value_in(self, word: Int) -> Int {
   lower_bits = word % (1 << @high_bit) / (1 << @low_bit)
   highest_bit = word / (1 << @high_bit) % 2 * (1 << (@high_bit - @low_bit))
   if @is_signed { lower_bits - highest_bit } else { lower_bits + highest_bit }
+}
+
+pub proof fn items_still_hold(
+  shape: Shape,
+  start: Target,
+  items: List<Int>?,
+  before: Snapshot,
+  after: Snapshot,
+) {
+  require shape.describes(before, start, items)
+  require before.agrees(after, Span { start, size: shape.byte_count() })
+  claim items == shape.items_at(after, start)
+
+  prove shape.describes(after, start, items)
 }

@@ -27,6 +27,8 @@ pub fn Topic.byte_count(self) -> Int {
 }
 
 pub spec fn Topic.is_fresh(self, memory: Snapshot, reading: Reading) -> Bool {
+  opaque
+
   match self {
     :plain(value) => value.is_fresh(memory, reading)
     :collection(objects) => objects.is_fresh(memory, reading)
@@ -34,6 +36,8 @@ pub spec fn Topic.is_fresh(self, memory: Snapshot, reading: Reading) -> Bool {
 }
 
 pub spec fn Topic.depends_only_on(self, memory: Snapshot, walk: Walk) -> Bool {
+  opaque
+
   match self {
     :plain(value) => value.depends_only_on(memory, walk.spans)
     :collection(objects) => objects.depends_only_on(memory, walk)
@@ -48,4 +52,13 @@ pub proof fn walk_still_holds(topic: Topic, walk: Walk, before: Snapshot, after:
   claim topic.depends_only_on(after, walk)
 
   if topic is :plain(value) { query.walk_still_holds(value, walk, before, after) }
+}
+
+pub proof fn only_one_reading_is_fresh(topic: Topic, memory: Snapshot, a: Reading, b: Reading) {
+  claim if topic.is_fresh(memory, a) and topic.is_fresh(memory, b) { a == b }
+
+  match topic {
+    :plain(value) => query.only_one_reading_is_fresh(value, memory, a, b)
+    :collection(objects) => collection.only_one_reading_is_fresh(objects, memory, a, b)
+  }
 }

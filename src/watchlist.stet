@@ -7,7 +7,7 @@ import ./query { Walk }
 import ./readers { Readers, reaches }
 import ./reading { Reading }
 import ./report { Report }
-import ./topic { Topic, walk_still_holds }
+import ./topic { Topic, only_one_reading_is_fresh, walk_still_holds }
 
 // These bound the work that one tool can add to a frame.
 const max_watches = 1024
@@ -221,4 +221,11 @@ pub proof fn reports_are_true_and_new(
 
   // Silence means that what the tool was last told is still true.
   claim changes.has(name) or topic.is_fresh(diff.after, was.watches[name].walk.reading)
+
+  only_one_reading_is_fresh(
+    topic,
+    diff.before,
+    was.watches[name].walk.reading,
+    now.watches[name].walk.reading,
+  )
 }
