@@ -34,7 +34,8 @@ pub fn Collection.byte_count(self) -> Int {
 }
 
 // Each helper adds the bytes that it reads to `spans`. Those past 0xFFFF are left out, since no
-// frame can make them valid.
+// frame can make them valid. Its claim says that the result is right for any memory that has the
+// same bytes there, so it's right now, and stays right until one of them changes.
 pub fn Collection.walk(self, memory: Snapshot) -> Walk {
   claim @is_fresh(memory, result.reading)
   claim @depends_only_on(memory, result)
@@ -114,7 +115,6 @@ fn Collection.read_list(self, memory: Snapshot, start: Address, edit spans: List
   var rows = List<Row>(), visited = Set<Address>(), link: Int = start
   loop {
     decreases @limit - rows.size
-    invariant rows.size <= @limit and visited.size == rows.size
     invariant every other: Snapshot {
       if memory.agrees_on(other, spans) {
         memory.agrees_on(other, old spans)

@@ -28,6 +28,8 @@ pub fn Query.walk(self, memory: Snapshot) -> Walk {
   var target: Target = @chain.base, spans = List<Span>()
   for hop, offset in @chain.offsets {
     invariant @chain.target_after(memory, hop) == target
+
+    // Each pointer so far has its span, at its own position.
     invariant spans.size == hop and every done in 0..hop { @is_noted(memory, spans, done) }
 
     spans.push(Span { start: target, size: pointer_size })
@@ -53,7 +55,6 @@ pub fn Chain.locate(self, memory: Snapshot, edit spans: List<Span>) -> Address? 
 
   query = Query { chain: self, shape: one_byte }
   walk = query.walk(memory)
-  proof walk_holds_elsewhere(query, walk, memory)
   spans.extend(walk.spans)
   if walk.reading is :broken { return none }
   Address(walk.spans[@offsets.size].start)

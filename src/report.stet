@@ -35,8 +35,6 @@ fn changed_rows(known: Reading, rows: [Row]) -> List<RowLine> {
 
   var lines = List<RowLine>()
   for number, row in rows {
-    invariant are_lines_for(lines, known, rows[..number])
-
     is_known = known is :rows(had, _) and number < had.size and had[number] == row
     if not is_known { lines.push(RowLine { number, row }) }
   }

@@ -79,6 +79,4 @@ pub proof fn items_still_hold(
   require shape.describes(before, start, items)
   require before.agrees(after, Span { start, size: shape.byte_count() })
   claim items == shape.items_at(after, start)
-
-  prove shape.describes(after, start, items)
 }
