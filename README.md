@@ -78,9 +78,10 @@ So to restart, just close and reconnect. If you may be more than 5 s ahead of th
 |-|-|
 | `subscribe`, as the first line | `online` or `offline`, and the same again whenever an emulator comes or goes |
 | `watch NAME SHAPE ADDRESS` | `value NAME NUMBER…` or `broken NAME`, as of the last frame that ended |
+| `collect NAME KIND ADDRESS STEP MAX FIELDS` | A collection's rows, as below, or `broken NAME` |
 | `unwatch NAME` | `removed NAME` |
 
-When a frame changes any of its watches, the tool gets `frame NUMBER`, a `value` or `broken` line for each one that changed, and `end`.
+When a frame changes any of its watches, the tool gets `frame NUMBER`, the lines for each one that changed, and `end`.
 
 `online` changes no value. The last game's values stand, even for a new watch, until the new game's first frame ends.
 
@@ -102,17 +103,45 @@ A watch is broken if one of its pointers is zero, or if any byte of a pointer or
 
 These errors leave the tool connected: `error bad_name`, `error bad_shape`, `error bad_address`, and `error REASON NAME`, where the reason is `name_taken`, `no_such_watch`, `too_many_watches` or `too_many_bytes`.
 
+### Collections
+
+    collect NAME KIND ADDRESS STEP MAX FIELDS
+    collect NAME KIND ADDRESS STEP MAX FIELDS COUNT_SHAPE COUNT_ADDRESS
+
+A collection is one watch of many objects, and every rule for watches applies to it. Both addresses may be chains. STEP is 0 to 65,535, and MAX is 1 to 1,024. FIELDS is 1 to 16 of `SHAPE@OFFSET`, joined by commas, each 0 to 65,535 bytes into an object. Each object is a row, numbered from 0. So `collect bullets list 0x2000 4 40 u8[2]@0,i16@2` follows up to 40 bullets, each of which points to the next from its offset 4.
+
+| KIND | Row I's object is |
+|-|-|
+| `array` | At ADDRESS + I × STEP |
+| `table` | Where the pointer at ADDRESS + I × STEP points |
+| `list` | Where the pointer STEP bytes into the previous object points. Row 0's pointer is at ADDRESS |
+
+An array or a table has MAX rows, and the ending `all`. With a count, which must be one unsigned number, it has that many instead, and a count over MAX gives MAX rows and `more`. A list takes no count. Each of its pointers adds a row, broken or not, unless one of these is true, and then the first gives its ending:
+
+1. The pointer's own bytes aren't all in valid memory: `broken`.
+2. It's zero: `all`.
+3. It equals an earlier row's address: `loop`.
+4. There are MAX rows already: `more`.
+
+A row is broken if its pointer is zero, or any byte of its pointer or fields is outside valid memory. That breaks no other row. The whole collection is broken if a watch of its count would be, or a `u8` watch of ADDRESS.
+
+The reply is `broken NAME`, or else `rows NAME SIZE ENDING` and every row, with nothing between them. A row is `row NAME I broken`, or `row NAME I NUMBER…` with its fields' numbers in the order given.
+
+After that, a frame has the `rows` line only if the size or the ending changed, and then just the rows that are new or read differently, in numerical order. Rows past the size are gone, with no line, and are new if they come back. An object that only moved sends nothing. A collection that breaks sends `broken NAME` once, and is sent whole when it recovers. Its lines stay together, at its name's place among the frame's other changes.
+
+Any other number of words is `bad_command`. Otherwise the first error that applies is given: `bad_name`; `bad_shape` for the kind, STEP, MAX, the fields, the count's shape or a count on a list; `bad_address`; and then the refusals above.
+
 ### Limits
 
-There's room for 64 tools, and the next gets `error full`. Each may have 1,024 watches, whose values take up to 64 KiB of the console's memory in all.
+There's room for 64 tools, and the next gets `error full`. Each may have 1,024 watches, whose values take up to 64 KiB of the console's memory in all. A collection is one watch, and counts MAX × (2 + its fields' bytes), whatever its kind or present size.
 
-The messages that wait for a tool may count for up to 8 MiB. That estimates the hub's memory, and isn't the size of their text: each message counts 128 bytes, each reading in a frame 128 more, and each number 8. So there's room for 31,775 frames that change one number (about 0.8 MiB of text), or 42 that change a `u8` array of all work RAM (about 2 MiB, if it's mostly zeros). What the hub has already taken out to send isn't counted. A tool that falls further behind gets the whole frames that fitted, then `error too_slow`, and is disconnected.
+The messages that wait for a tool may count for up to 8 MiB. That estimates the hub's memory, and isn't the size of their text: each message counts 128 bytes, each reading in a frame 128 more, and each number 8. A collection that isn't broken counts 128 for each `rows` or `row` line instead of for its reading, in a reply as well as in a frame. So there's room for 31,775 frames that change one number (about 0.8 MiB of text), or 42 that change a `u8` array of all work RAM (about 2 MiB, if it's mostly zeros). What the hub has already taken out to send isn't counted. A tool that falls further behind gets the whole frames that fitted, then `error too_slow`, and is disconnected.
 
-In one measurement, a frame that changed 200 chains and a 1 KiB map for each of 8 tools reached them all in 2 ms. The largest frame that the limits allow took 0.8 s, and 63 tools that stalled, read a little and stalled again took the hub to 1.4 GB. If it has less memory than its stalled tools need, it drops the emulator.
+In one measurement, a frame that changed 200 chains and a 1 KiB map for each of 8 tools reached them all in 2 ms. One that relinked a list of 1,024 objects took 1.3 ms. The largest frame of plain watches took 0.8 s, and 63 tools that stalled, read a little and stalled again took the hub to 1.4 GB. With 21 lists of 1,024 rows for each of 64 tools, a frame that moved every object took 0.5 to 0.7 s and 340 MB. The worst collections that were tried, 1,024 tables for each tool behind the longest chains, took 2 s a frame and 1.3 GB, or 1.5 GB with stalled tools. If the hub has less memory than its tools need, it drops the emulator.
 
 ## How it works
 
-`machine` follows the emulator write by write. At a frame's end, `hub` takes a snapshot of the visible `memory`, and `diff` finds the pages that changed. Each `tool` has a `watchlist`, which looks those pages up in its `readers` index. It walks a `query` again only if one of that watch's own bytes changed, and moves the watch in the index if the walk took a new route. `shape` turns bytes into numbers, and each `message` waits in an `outbox`. `talk` runs the connections, and `parse` reads their lines.
+`machine` follows the emulator write by write. At a frame's end, `hub` takes a snapshot of the visible `memory`, and `diff` finds the pages that changed. Each `tool` has a `watchlist`, which looks those pages up in its `readers` index. A watch's `topic` is a `query` or a `collection`. It's walked again only if one of its own bytes changed, and moves in the index if the walk took a new route. `shape` turns bytes into the numbers of a `reading`, a `report` has the part of that which the tool lacks, and each `message` waits in an `outbox`. `talk` runs the connections, and `parse` reads their lines.
 
 ## What's proved
 
@@ -123,6 +152,8 @@ These proofs begin where a connection hands the hub a parsed line, and stop wher
 - A watch's first reading, and each one that a frame reports, is what a fresh walk of its chain finds in the last finished frame.
 - A frame gives each tool exactly the readings that changed, in one message.
 - A report is never one that was already true a frame earlier, so a chain is reported as broken once until it recovers.
+- The same goes for a collection: its size, its ending, its rows and whether it's broken are as given above. Its walk always ends, with at most MAX rows, and a list's rows all come from different addresses.
+- A tool that applies a collection's report has exactly the new size, ending and rows. The report's rows are in numerical order, and no part of it says what the tool already had.
 - A watch is accepted and kept unless its name is taken or it would pass a limit. `unwatch` removes just that watch. Each request gets one reply, and one that's refused is given the right reason and changes no watch.
 - An emulator is let in exactly when the hub has none. When one comes or goes, every tool keeps its watches and their readings, and is given a message that says so.
 - Each of those messages goes at the end of the tool's outbox, unless it would pass the limit above. Then the outbox is marked as overflowed, and takes nothing more. Handing it over gives the connection all of its messages and that mark, empties it, and leaves the watches alone.
@@ -142,6 +173,7 @@ That a connected tool is still in the hub's table, and that the count of tools s
 - That a line is parsed as the protocol says, and that a message is written as it says.
 - That a connection passes on each line that it reads and nothing else, so that a frame ends only when the emulator says so.
 - That it sends every message that it takes, promptly and in order.
+- That the hub serves every tool when all 64 have their fill of the longest lists, and each list loops.
 - That a game's pause, at any byte, changes nothing that its tools get.
 - That however a connection ends, it frees its own place and no other.
 - That a waiting `publish` gets `ok` as soon as the place is free, or else `error busy` after 5 s. That it holds nobody up, and costs the last emulator none of its frames.
@@ -149,4 +181,4 @@ That a connected tool is still in the hub's table, and that the count of tools s
 - That a new client gets `error full` if the hub has run out of connections.
 - The limit on a line's size, the 60 s timeouts, the 5 minutes that a disconnected tool has to catch up, and shutting down.
 
-The tests compare the hub with a plain model on random games, with signed words, bit fields, arrays of up to 600 items and chains of up to 16 pointers. They also run the whole server on a simulated network, with emulators that come and go at random times, and the built program at its limits. The figures for time and memory were measured by hand, and nothing checks them.
+The tests compare the hub with a plain model on random games, with signed words, bit fields, arrays of up to 600 items, chains of up to 16 pointers, and collections of every kind and ending. They also run the whole server on a simulated network, with emulators that come and go at random times, and the built program at its limits. The figures for time and memory were measured by hand, and nothing checks them.
