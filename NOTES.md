@@ -14,9 +14,14 @@ None.
 8. Only one emulator writes to the console at a time, and a new one never costs my tools a frame that the old one finished.
 9. If I apply each line that I'm sent about a collection, I have exactly the rows that a fresh walk finds at that frame's end, and no line told me what I already had.
 10. However the game corrupts its pointers or counts, I get at most MAX rows, a list never visits an address twice, and the hub keeps serving everyone.
+11. When I name a bank, I get that bank's bytes and never another's, whatever the windows show.
+12. A bank switch alone never changes what an address with a bank reads.
+13. Watches that name no bank keep their answers and their speed.
 
 ## Other rules
-- Until the first frame ends there's no valid memory, so a watch that's added then starts out broken.
+- Until the first frame ends there's no valid memory, so a watch that's added then starts out broken, even if it names a bank.
+- A named bank is read as it stood at the end of the last frame. A new emulator's banks, which start as zeros, show once its first frame ends.
+- A write to an empty window reaches no bank, even one that a watch names.
 - When the emulator leaves, watches stay, and its last finished frame stands until the next emulator finishes one. Its unfinished frame is dropped.
 - An emulator that hangs up while its `publish` is waiting may still be let in, since it looks like one that has only shut down its sending side. Its lines then count, and it leaves.
 - A waiting `publish` takes up one of the hub's connections. If the hub is told to shut down, it gets `error busy` early.
