@@ -256,7 +256,7 @@ spec fn Collection.list_pointer(self, memory: Snapshot, start: Int, number: Int)
 
 spec fn pointer_at(memory: Snapshot, at: Int) -> Int? {
   if not (0 <= at < 0xFFFF) { return none }
-  Int(try memory.get(at)) + 256 * Int(try memory.get(at + 1))
+  Int(try memory.get(none, at)) + 256 * Int(try memory.get(none, at + 1))
 }
 
 spec fn Collection.object_row(self, memory: Snapshot, object: Int) -> [Int]? {

@@ -18,14 +18,14 @@ pub type Diff {
   pub readonly changed_pages: List<Int>,
 }
   claim every address: Int {
-    @before.get(address) == @after.get(address) or @changed_pages.has(page_of(address))
+    @before.get(none, address) == @after.get(none, address) or @changed_pages.has(page_of(address))
   }
 
 pub fn Diff.new(take before: Snapshot, take after: Snapshot) -> Diff {
   var changed_pages = List<Int>()
   for page in 0..page_count {
     invariant every address in 0..page * page_size {
-      before.get(address) == after.get(address) or changed_pages.has(page_of(address))
+      before.get(none, address) == after.get(none, address) or changed_pages.has(page_of(address))
     }
 
     if before.differs(after, Span { start: page * page_size, size: page_size }) {

@@ -3,7 +3,7 @@ must only panic explicitly
 
 import ./diff { Diff }
 import ./machine { Event, Machine }
-import ./memory { Snapshot }
+import ./memory { Snapshot, View }
 import ./message { Message }
 import ./outbox { Outbox }
 import ./tool { Request, Tool }
@@ -26,7 +26,7 @@ pub type Hub {
 
 pub fn Hub.new() -> Hub {
   claim not result.has_emulator and result.tools.is_empty()
-  claim every address: Int { result.memory.get(address) is none }
+  claim every view: View, address: Int { result.memory.get(view, address) is none }
 
   Hub { machine: Machine(), memory: Snapshot.blank() }
 }
@@ -71,7 +71,10 @@ pub fn Hub.apply(edit self, event: Event) {
 }
 
 pub fn Hub.end_frame(edit self, number: Int) {
-  claim every address: Int { @memory.get(address) == (old @machine).visible_at(address) }
+  claim every view: View, address: Int {
+    @memory.get(view, address) == (old @machine).visible_at(view, address)
+  }
+
   claim every id, before in old @tools {
     @tools.get(id) is some(tool) and tool.was_told_of_frame(before, number)
   }

@@ -5,19 +5,17 @@
 //     0x8000 to 0xFFFF   four windows, each of which shows any one of 64 banks, or nothing
 must not panic
 
-import ./memory { Address, Snapshot, address_count }
+import ./memory {
+  Address, Bank, Snapshot, View, address_count, bank_count, bank_size, windows_start,
+}
 
 const ram_start = 0x2000
-const windows_start = 0x8000
 const window_count = 4
-const bank_count = 64
-pub const bank_size = 0x2000
 
 const ram_size = windows_start - ram_start
 const cell_count = ram_size + bank_count * bank_size
 
 pub type Window = Int where 0 <= it < window_count
-pub type Bank = Int where 0 <= it < bank_count
 
 // Where a byte is stored. Work RAM comes first, and then each bank.
 type Cell = Int where 0 <= it < cell_count
@@ -44,7 +42,7 @@ fn Machine.cell_at(self, address: Address) -> Cell? {
 }
 
 pub fn Machine.peek(self, address: Address) -> u8? {
-  claim result == @visible_at(address)
+  claim result == @visible_at(none, address)
 
   @cells[try @cell_at(address)]
 }
@@ -66,9 +64,9 @@ pub fn Machine.apply(edit self, event: Event) {
 }
 
 pub fn Machine.snapshot(self) -> Snapshot {
-  claim every address: Int { result.get(address) == @visible_at(address) }
+  claim every view: View, address: Int { result.get(view, address) == @visible_at(view, address) }
 
-  Snapshot.of(address => @peek(address))
+  Snapshot.of(copy @cells[ram_size..], address => @peek(address))
 }
 
 // The claims name each stored byte by its place, so they'd be false if two places shared a cell.
@@ -83,19 +81,22 @@ spec fn Machine.stored_at(self, place: Place) -> u8 {
   }
 }
 
-// README.md's memory map. It checks `cell_at`, so it mustn't call that or share its constants.
-spec fn Machine.place_of(self, address: Int) -> Place? {
+// README.md's memory map. It checks `cell_at` and `Snapshot.get`, so it mustn't call those or share
+// their constants.
+spec fn Machine.place_of(self, view: View, address: Int) -> Place? {
   match address {
     0x2000..=0x7FFF => :in_ram(address)
-    0x8000..=0x9FFF => :in_bank(try @windows[0], address - 0x8000)
-    0xA000..=0xBFFF => :in_bank(try @windows[1], address - 0xA000)
-    0xC000..=0xDFFF => :in_bank(try @windows[2], address - 0xC000)
-    0xE000..=0xFFFF => :in_bank(try @windows[3], address - 0xE000)
+    0x8000..=0x9FFF => :in_bank(try (view else @windows[0]), address - 0x8000)
+    0xA000..=0xBFFF => :in_bank(try (view else @windows[1]), address - 0xA000)
+    0xC000..=0xDFFF => :in_bank(try (view else @windows[2]), address - 0xC000)
+    0xE000..=0xFFFF => :in_bank(try (view else @windows[3]), address - 0xE000)
     else => none
   }
 }
 
-pub spec fn Machine.visible_at(self, address: Int) -> u8? { @stored_at(try @place_of(address)) }
+pub spec fn Machine.visible_at(self, view: View, address: Int) -> u8? {
+  @stored_at(try @place_of(view, address))
+}
 
 pub spec fn Machine.is_at_power_on(self) -> Bool {
   every bank in @windows { bank is none } and every place: Place { @stored_at(place) == 0 }
@@ -122,12 +123,13 @@ spec fn Machine.took_write(self, before: Machine, start: Int, bytes: [u8]) -> Bo
       before.shows(place, start, end) or @stored_at(place) == before.stored_at(place)
     }
     and every address in start..end {
-      if before.place_of(address) is some(place) and not before.shows(place, address + 1, end) {
+      if before.place_of(none, address) is some(place)
+          and not before.shows(place, address + 1, end) {
         @stored_at(place) == bytes[address - start]
       }
     }
 }
 
 spec fn Machine.shows(self, place: Place, start: Int, end: Int) -> Bool {
-  any address in start..end { @place_of(address) == place }
+  any address in start..end { @place_of(none, address) == place }
 }

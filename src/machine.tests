@@ -2,8 +2,10 @@ fn Machine.write(edit self, start: Address, bytes: [u8]) { @apply(:write(Write {
 
 test "at power-on only work RAM is valid, and it holds zeros" {
   snapshot = Machine().snapshot()
-  for address in [0x2000, 0x7FFF] { expect snapshot.get(address) == 0 }
-  for address in [-1, 0, 0x1FFF, 0x8000, 0xFFFF, 0x12000] { expect snapshot.get(address) is none }
+  for address in [0x2000, 0x7FFF] { expect snapshot.get(none, address) == 0 }
+  for address in [-1, 0, 0x1FFF, 0x8000, 0xFFFF, 0x12000] {
+    expect snapshot.get(none, address) is none
+  }
 }
 
 test "a bank keeps its bytes while it's switched out" {
@@ -40,4 +42,20 @@ test "of two bytes of a write that reach one place through two windows, the late
   machine.apply(:switch_bank(1, 5))
   machine.write(0x8000, List.filled(0x2000, u8(1)) + [2])
   expect [0x8000, 0x8001, 0xA000, 0xA001].map(at => machine.peek(at)) == [2, 1, 2, 1]
+}
+
+test "a snapshot shows a named bank in all four windows, and the rest of memory as usual" {
+  var machine = Machine()
+  machine.apply(:switch_bank(0, 63))
+  machine.write(0x7FFF, [1, 2])
+  machine.write(0x9FFF, [3])
+  machine.apply(:switch_bank(0, each(none, 62, 63)))
+  snapshot = machine.snapshot()
+  for start in [0x8000, 0xA000, 0xC000, 0xE000] {
+    expect snapshot.get(63, start) == 2 and snapshot.get(63, start + 0x1FFF) == 3
+    expect snapshot.get(62, start) == 0 and snapshot.get(62, start + 0x1FFF) == 0
+  }
+
+  expect snapshot.get(63, 0x7FFF) == 1
+  for address in [-1, 0x1FFF, 0x10000] { expect snapshot.get(63, address) is none }
 }

@@ -1,57 +1,75 @@
-// The console's memory as the game sees it at one moment.
+// The console's memory at one moment, as the game sees it or with any one bank in every window.
 must not panic
 
 pub const address_count = 0x10000
+pub const windows_start = 0x8000
+pub const bank_count = 64
+pub const bank_size = 0x2000
 
 pub type Address = Int where 0 <= it < address_count
+pub type Bank = Int where 0 <= it < bank_count
 pub type WordSize = Int where it == 1 or it == 2 or it == 4
 
 // Where a pointer and an offset lead. Addresses don't wrap around, so this may not be one.
 pub type Target = Int where -address_count < it < 2 * address_count
+
+// The bank that all four windows are taken to show, or none for the windows as the game has them.
+pub type View = Bank?
 
 // A run of bytes, which needn't be in valid memory.
 pub data Span { start: Target, size: Int } where 1 <= size <= address_count
 
 pub fn Span.end(self) -> Int { @start + @size }
 
-// The byte that's visible at each address, or none where there's no valid memory. Banks don't
-// appear here, so to a watch a bank switch is just many bytes changing at once.
-pub type Snapshot { bytes: List<u8?> } where bytes.size == address_count
+// Every bank's bytes, one bank after another.
+pub type Banks = List<u8> where it.size == bank_count * bank_size
+
+// `bytes` has what the game sees at each address, or none where there's no valid memory. The
+// windows don't appear here, so to a watch a bank switch is just many of those bytes changing at
+// once.
+pub type Snapshot { bytes: List<u8?>, banks: Banks? } where bytes.size == address_count
 
 // A snapshot with no valid memory at all.
-pub fn Snapshot.blank() -> Snapshot { Snapshot.of(_ => none) }
+pub fn Snapshot.blank() -> Snapshot { Snapshot.of(none, _ => none) }
 
-pub fn Snapshot.of(byte_at: pure fn(Address) -> u8?) -> Snapshot {
-  Snapshot { bytes: List.filled_by(address_count, address => byte_at(address)) }
+pub fn Snapshot.of(take banks: Banks?, byte_at: pure fn(Address) -> u8?) -> Snapshot {
+  Snapshot { bytes: List.filled_by(address_count, address => byte_at(address)), banks }
 }
 
-pub fn Snapshot.get(self, address: Int) -> u8? {
-  if 0 <= address < address_count { @bytes[address] } else { none }
+pub fn Snapshot.get(self, view: View, address: Int) -> u8? {
+  if not (0 <= address < address_count) { return none }
+  if view is some(bank) and address >= windows_start {
+    return (try @banks)[bank * bank_size + address % bank_size]
+  }
+
+  @bytes[address]
 }
 
 // Reads a little-endian number, unless any of its bytes is outside valid memory.
 pub fn Snapshot.word(self, address: Int, size: WordSize) -> u32? {
   claim result == @number_at(address, size)
 
-  first = u32(try @get(address))
+  first = u32(try @get(none, address))
   if size == 1 { return first }
-  low_half = first + 0x100 * u32(try @get(address + 1))
+  low_half = first + 0x100 * u32(try @get(none, address + 1))
   if size == 2 { return low_half }
-  low_half + 0x1_0000 * u32(try @get(address + 2)) + 0x100_0000 * u32(try @get(address + 3))
+  low_half
+    + 0x1_0000 * u32(try @get(none, address + 2))
+    + 0x100_0000 * u32(try @get(none, address + 3))
 }
 
 pub fn Snapshot.differs(self, other: Snapshot, span: Span) -> Bool {
   claim result == not @agrees(other, span)
 
   for address in span.start..span.end() {
-    if @get(address) != other.get(address) { return true }
+    if @get(none, address) != other.get(none, address) { return true }
   }
 
   false
 }
 
 pub spec fn Snapshot.agrees(self, other: Snapshot, span: Span) -> Bool {
-  every address in span.start..span.end() { @get(address) == other.get(address) }
+  every address in span.start..span.end() { @get(none, address) == other.get(none, address) }
 }
 
 pub spec fn Snapshot.agrees_on(self, other: Snapshot, spans: [Span]) -> Bool {
@@ -62,5 +80,5 @@ pub spec fn Snapshot.agrees_on(self, other: Snapshot, spans: [Span]) -> Bool {
 pub spec fn Snapshot.number_at(self, address: Int, size: Int) -> Int? {
   if size <= 0 { return 0 }
   if not (0 <= address <= 0xFFFF) { return none }
-  Int(try @get(address)) + 256 * (try @number_at(address + 1, size - 1))
+  Int(try @get(none, address)) + 256 * (try @number_at(address + 1, size - 1))
 }

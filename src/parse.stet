@@ -3,8 +3,8 @@ must not panic
 
 import codec
 import ./collection { Collection, Count, Distance, Field, Fields, Layout, RowLimit }
-import ./machine { Bank, Event, Window, Write }
-import ./memory { Address, WordSize, address_count }
+import ./machine { Event, Window, Write }
+import ./memory { Address, Bank, WordSize, address_count }
 import ./query { Chain, Offset, Query, max_hops }
 import ./shape { Bit, ItemCount, Shape }
 import ./tool { Request }

@@ -96,7 +96,7 @@ pub spec fn Query.is_fresh(self, memory: Snapshot, reading: Reading) -> Bool {
 // Where the chain ends, if that's in valid memory.
 pub spec fn Chain.address_in(self, memory: Snapshot) -> Int? {
   end = try @target_after(memory, @offsets.size)
-  if memory.get(end) is none { none } else { end }
+  if memory.get(none, end) is none { none } else { end }
 }
 
 pub spec fn Query.only_number_in(self, memory: Snapshot) -> Int? {
@@ -111,7 +111,7 @@ spec fn Chain.target_after(self, memory: Snapshot, hops: Int) -> Int? {
 // A pointer has 16 bits, and leads nowhere if it's zero. This checks `follow`, so it mustn't call
 // that or share its constants.
 spec fn pointed_to(memory: Snapshot, at: Int, offset: Int) -> Int? {
-  match (try memory.get(at), try memory.get(at + 1)) {
+  match (try memory.get(none, at), try memory.get(none, at + 1)) {
     (0, 0) => none
     (low, high) => 256 * Int(high) + Int(low) + offset
   }

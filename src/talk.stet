@@ -3,7 +3,7 @@ import net
 import tasks
 import server/listener { Connection }
 import ./hub { Hub, ToolId }
-import ./machine { bank_size }
+import ./memory { bank_size }
 import ./parse
 
 const max_line_size = 2 * bank_size + 64  // enough to write a whole bank, in hexadecimal
