@@ -151,7 +151,7 @@ fn Collection.read_object(self, memory: Snapshot, object: Address, edit spans: L
     }
 
     start = try Address.of(object + field.offset)
-    spans.push(Span { start, size: field.shape.byte_count() })
+    spans.push(Span { view: none, start, size: field.shape.byte_count() })
     items = field.shape.read(memory, start)
     prove every other: Snapshot {
       if memory.agrees_on(other, spans) { items == field.shape.items_at(other, start) }
@@ -172,7 +172,7 @@ fn read_pointer(memory: Snapshot, at: Int, edit spans: List<Span>) -> Address? {
     }
   }
 
-  spans.push(Span { start: try Address.of(at), size: pointer_size })
+  spans.push(Span { view: none, start: try Address.of(at), size: pointer_size })
   Address(try memory.word(at, pointer_size))
 }
 

@@ -1,13 +1,24 @@
 // What changed from the end of one frame to the end of the next.
 must not panic
 
-import ./memory { Snapshot, Span, address_count }
+import ./memory { Snapshot, Span, View, address_count, bank_count, bank_size, windows_start }
 
 const page_size = 256
 const page_count = address_count / page_size
+const first_window_page = windows_start / page_size
+const pages_per_bank = bank_size / page_size
+const first_bank_page = 3 * page_count  // No span reaches this far.
 
 // Changes are matched to watches a page at a time, and only then byte by byte.
 pub fn page_of(address: Int) -> Int { address.floor_div(page_size) }
+
+// The page that a view has in this page's place. A bank's pages have numbers of their own, which
+// are the same through every window, and all views share the pages of work RAM.
+pub fn page_behind(view: View, page: Int) -> Int {
+  bank = view else return page
+  if not (first_window_page <= page < page_count) { return page }
+  first_bank_page + bank * pages_per_bank + page % pages_per_bank
+}
 
 // Comparing whole snapshots is cheap at this size. Unlike a list of writes, it needs no special
 // case for a bank switch, a bank that's in two windows, or a write that was undone within the
@@ -17,23 +28,38 @@ pub type Diff {
   pub readonly after: Snapshot,
   pub readonly changed_pages: List<Int>,
 }
-  claim every address: Int {
-    @before.get(none, address) == @after.get(none, address) or @changed_pages.has(page_of(address))
+  claim every view: View, address: Int {
+    @before.get(view, address) == @after.get(view, address)
+      or @changed_pages.has(page_behind(view, page_of(address)))
   }
 
 pub fn Diff.new(take before: Snapshot, take after: Snapshot) -> Diff {
-  var changed_pages = List<Int>()
-  for page in 0..page_count {
-    invariant every address in 0..page * page_size {
-      before.get(none, address) == after.get(none, address) or changed_pages.has(page_of(address))
-    }
-
-    if before.differs(after, Span { start: page * page_size, size: page_size }) {
-      changed_pages.push(page)
-    }
+  var changed_pages = changes_among(before, after, none, 0, page_count)
+  for bank in 0..bank_count {
+    changed_pages.append(changes_among(before, after, bank, first_window_page, pages_per_bank))
   }
 
   Diff { before, after, changed_pages }
+}
+
+// Which of `count` pages in a view have changed.
+fn changes_among(
+  before: Snapshot,
+  after: Snapshot,
+  view: View,
+  first: Int,
+  count: Int,
+) -> List<Int> {
+  proved require 0 <= first < page_count, 0 <= count <= page_count - first
+
+  var changed = List<Int>()
+  for page in first..first + count {
+    if before.differs(after, Span { view, start: page * page_size, size: page_size }) {
+      changed.push(page_behind(view, page))
+    }
+  }
+
+  changed
 }
 
 pub fn Diff.touches(self, spans: [Span]) -> Bool {

@@ -17,9 +17,13 @@ pub type Target = Int where -address_count < it < 2 * address_count
 pub type View = Bank?
 
 // A run of bytes, which needn't be in valid memory.
-pub data Span { start: Target, size: Int } where 1 <= size <= address_count
+pub data Span { view: View, start: Target, size: Int } where 1 <= size <= address_count
 
 pub fn Span.end(self) -> Int { @start + @size }
+
+fn Span.is_in_one_window(self) -> Bool {
+  windows_start <= @start < address_count and @start % bank_size + @size <= bank_size
+}
 
 // Every bank's bytes, one bank after another.
 pub type Banks = List<u8> where it.size == bank_count * bank_size
@@ -39,10 +43,15 @@ pub fn Snapshot.of(take banks: Banks?, byte_at: pure fn(Address) -> u8?) -> Snap
 pub fn Snapshot.get(self, view: View, address: Int) -> u8? {
   if not (0 <= address < address_count) { return none }
   if view is some(bank) and address >= windows_start {
-    return (try @banks)[bank * bank_size + address % bank_size]
+    return (try @banks)[position_in_banks(bank, address)]
   }
 
   @bytes[address]
+}
+
+// Where `Banks` has the byte that a window would show at this address.
+fn position_in_banks(bank: Bank, address: Address) -> Size {
+  bank * bank_size + address % bank_size
 }
 
 // Reads a little-endian number, unless any of its bytes is outside valid memory.
@@ -61,15 +70,25 @@ pub fn Snapshot.word(self, address: Int, size: WordSize) -> u32? {
 pub fn Snapshot.differs(self, other: Snapshot, span: Span) -> Bool {
   claim result == not @agrees(other, span)
 
+  // Each frame compares all of the banks, which would be slow a byte at a time.
+  if span.view is some(bank) and span.is_in_one_window() {
+    ours = @banks else return other.banks is not none
+    theirs = other.banks else return true
+    first = position_in_banks(bank, span.start)
+    return ours[first..first + span.size] != theirs[first..first + span.size]
+  }
+
   for address in span.start..span.end() {
-    if @get(none, address) != other.get(none, address) { return true }
+    if @get(span.view, address) != other.get(span.view, address) { return true }
   }
 
   false
 }
 
 pub spec fn Snapshot.agrees(self, other: Snapshot, span: Span) -> Bool {
-  every address in span.start..span.end() { @get(none, address) == other.get(none, address) }
+  every address in span.start..span.end() {
+    @get(span.view, address) == other.get(span.view, address)
+  }
 }
 
 pub spec fn Snapshot.agrees_on(self, other: Snapshot, spans: [Span]) -> Bool {

@@ -32,7 +32,7 @@ pub fn Query.walk(self, memory: Snapshot) -> Walk {
     // Each pointer so far has its span, at its own position.
     invariant spans.size == hop and every done in 0..hop { @is_noted(memory, spans, done) }
 
-    spans.push(Span { start: target, size: pointer_size })
+    spans.push(Span { view: none, start: target, size: pointer_size })
     target = follow(memory, target, offset) else {
       // No later hop can mend the chain, so the walk depends on nothing past this pointer.
       proof stays_broken(@chain, memory, hop + 1, @chain.offsets.size)
@@ -40,7 +40,7 @@ pub fn Query.walk(self, memory: Snapshot) -> Walk {
     }
   }
 
-  spans.push(Span { start: target, size: @shape.byte_count() })
+  spans.push(Span { view: none, start: target, size: @shape.byte_count() })
   items = @shape.read(memory, target) else return Walk { reading: :broken, spans }
   Walk { reading: :value(items), spans }
 }

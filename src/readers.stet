@@ -1,7 +1,7 @@
 // An index from each page of memory to the names of the watches that depend on it.
 must not panic
 
-import ./diff { page_of }
+import ./diff { page_behind, page_of }
 import ./memory { Span }
 
 pub type Readers { by_page: Map<Int, Set<Text>> = Map() }
@@ -70,12 +70,12 @@ fn pages_of(spans: [Span]) -> List<Int> {
 }
 
 fn pages_under(span: Span) -> List<Int> {
-  claim every page: Int {
-    result.has(page) == (page_of(span.start) <= page <= page_of(span.end() - 1))
-  }
+  claim every page: Int { result.has(page) == lies_on(span, page) }
 
   var pages = List<Int>()
-  for page in page_of(span.start)..page_of(span.end() - 1) + 1 { pages.push(page) }
+  for page in page_of(span.start)..page_of(span.end() - 1) + 1 {
+    pages.push(page_behind(span.view, page))
+  }
 
   pages
 }
@@ -85,5 +85,11 @@ pub spec fn Readers.has(self, page: Int, name: Str) -> Bool {
 }
 
 pub spec fn reaches(spans: [Span], page: Int) -> Bool {
-  any span in spans { page_of(span.start) <= page <= page_of(span.end() - 1) }
+  any span in spans { lies_on(span, page) }
+}
+
+spec fn lies_on(span: Span, page: Int) -> Bool {
+  any place in page_of(span.start)..=page_of(span.end() - 1) {
+    page_behind(span.view, place) == page
+  }
 }

@@ -1,5 +1,8 @@
 test "a name is found on each page that its spans reach, until it's removed" {
-  spans = [Span { start: 0x20FF, size: 2 }, Span { start: 0x2110, size: 0xF0 }]
+  spans = [
+    Span { view: none, start: 0x20FF, size: 2 },
+    Span { view: none, start: 0x2110, size: 0xF0 },
+  ]
   var readers = Readers()
   readers.add("hp", spans)
   readers.add("x", spans[1..])
@@ -11,4 +14,14 @@ test "a name is found on each page that its spans reach, until it's removed" {
   expect readers.of_pages([0x20, 0x21]) == Set<Text>.of(["x"])
   readers.remove("x", spans[1..])
   expect readers.by_page.is_empty()
+}
+
+test "a span that names a bank is found on that bank's pages and on work RAM's" {
+  var readers = Readers()
+  readers.add("low", [Span { view: 3, start: 0x7FFF, size: 2 }])
+  readers.add("high", [Span { view: 3, start: 0xBFFF, size: 2 }])
+  expect readers.of_pages([0x7F]) == Set<Text>.of(["low"])
+  expect readers.of_pages([page_behind(3, 0x80)]) == Set<Text>.of(["low", "high"])
+  expect readers.of_pages([page_behind(3, 0x9F)]) == Set<Text>.of(["high"])
+  expect readers.of_pages([0x80, 0xBF, 0xC0, page_behind(4, 0x80)]).is_empty()
 }

@@ -77,6 +77,6 @@ pub proof fn items_still_hold(
   after: Snapshot,
 ) {
   require shape.describes(before, start, items)
-  require before.agrees(after, Span { start, size: shape.byte_count() })
+  require before.agrees(after, Span { view: none, start, size: shape.byte_count() })
   claim items == shape.items_at(after, start)
 }
