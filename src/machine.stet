@@ -41,12 +41,6 @@ fn Machine.cell_at(self, address: Address) -> Cell? {
   ram_size + bank * bank_size + (address - windows_start) % bank_size
 }
 
-pub fn Machine.peek(self, address: Address) -> u8? {
-  claim result == @visible_at(none, address)
-
-  @cells[try @cell_at(address)]
-}
-
 pub fn Machine.apply(edit self, event: Event) {
   claim @follows(old self, event)
 
@@ -66,7 +60,15 @@ pub fn Machine.apply(edit self, event: Event) {
 pub fn Machine.snapshot(self) -> Snapshot {
   claim every view: View, address: Int { result.get(view, address) == @visible_at(view, address) }
 
-  Snapshot.of(copy @cells[ram_size..], address => @peek(address))
+  // The memory map only changes at multiples of a bank's size, so each such block is copied whole.
+  var bytes = List<u8?>.filled(address_count, none)
+  for block in 0..address_count / bank_size {
+    start = block * bank_size
+    first = @cell_at(start) else continue
+    for offset in 0..bank_size { bytes[start + offset] = @cells[first + offset] }
+  }
+
+  Snapshot.of(bytes, copy @cells[ram_size..])
 }
 
 // The claims name each stored byte by its place, so they'd be false if two places shared a cell.

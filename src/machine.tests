@@ -1,5 +1,7 @@
 fn Machine.write(edit self, start: Address, bytes: [u8]) { @apply(:write(Write { start, bytes })) }
 
+fn Machine.peek(self, address: Address) -> u8? { @snapshot().get(none, address) }
+
 test "at power-on only work RAM is valid, and it holds zeros" {
   snapshot = Machine().snapshot()
   for address in [0x2000, 0x7FFF] { expect snapshot.get(none, address) == 0 }

@@ -34,10 +34,12 @@ pub type Banks = List<u8> where it.size == bank_count * bank_size
 pub type Snapshot { bytes: List<u8?>, banks: Banks? } where bytes.size == address_count
 
 // A snapshot with no valid memory at all.
-pub fn Snapshot.blank() -> Snapshot { Snapshot.of(none, _ => none) }
+pub fn Snapshot.blank() -> Snapshot { Snapshot.of(List.filled(address_count, none), none) }
 
-pub fn Snapshot.of(take banks: Banks?, byte_at: pure fn(Address) -> u8?) -> Snapshot {
-  Snapshot { bytes: List.filled_by(address_count, address => byte_at(address)), banks }
+pub fn Snapshot.of(take bytes: List<u8?>, take banks: Banks?) -> Snapshot {
+  proved require bytes.size == address_count
+
+  Snapshot { bytes, banks }
 }
 
 pub fn Snapshot.get(self, view: View, address: Int) -> u8? {
