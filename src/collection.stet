@@ -20,6 +20,7 @@ pub type Count = Query where it.shape.is_one_unsigned_number()
 
 pub type Layout = array(Count?) | table(Count?) | list
 
+// Its pointers and objects are read in its chain's view, and its count in the count's own.
 pub data Collection {
   layout: Layout,
   chain: Chain,
@@ -101,7 +102,7 @@ fn Collection.read_slot(self, memory: Snapshot, slot: Size, edit spans: List<Spa
     return @read_object(memory, try Address.of(slot), edit spans)
   }
 
-  object = try read_pointer(memory, slot, edit spans)
+  object = try @read_pointer(memory, slot, edit spans)
   if object == null { none } else { @read_object(memory, object, edit spans) }
 }
 
@@ -119,14 +120,14 @@ fn Collection.read_list(self, memory: Snapshot, start: Address, edit spans: List
       if memory.agrees_on(other, spans) {
         memory.agrees_on(other, old spans)
           and @list_begins_with(other, start, rows)
-          and @list_pointer(other, start, rows.size) == pointer_at(other, link)
+          and @list_pointer(other, start, rows.size) == @pointer_at(other, link)
           and every address: Address {
             visited.has(address) == @is_among_first(other, start, rows.size, address)
           }
       }
     }
 
-    object = read_pointer(memory, link, edit spans) else return :rows(rows, :broken)
+    object = @read_pointer(memory, link, edit spans) else return :rows(rows, :broken)
     if object == null { return :rows(rows, :all) }
     if not visited.add(object) { return :rows(rows, :loop) }
     if rows.size >= @limit { return :rows(rows, :more) }
@@ -151,12 +152,12 @@ fn Collection.read_object(self, memory: Snapshot, object: Address, edit spans: L
     }
 
     start = try Address.of(object + field.offset)
-    spans.push(Span { view: none, start, size: field.shape.byte_count() })
-    items = field.shape.read(memory, start)
+    spans.push(Span { view: @chain.view, start, size: field.shape.byte_count() })
+    items = field.shape.read(memory, @chain.view, start)
     prove every other: Snapshot {
-      if memory.agrees_on(other, spans) { items == field.shape.items_at(other, start) }
+      if memory.agrees_on(other, spans) { items == field.shape.items_at(other, @chain.view, start) }
     } by {
-      items_still_hold(field.shape, start, items, memory, other)
+      items_still_hold(field.shape, @chain.view, start, items, memory, other)
     }
 
     numbers.append(try items)
@@ -165,15 +166,15 @@ fn Collection.read_object(self, memory: Snapshot, object: Address, edit spans: L
   numbers
 }
 
-fn read_pointer(memory: Snapshot, at: Int, edit spans: List<Span>) -> Address? {
+fn Collection.read_pointer(self, memory: Snapshot, at: Int, edit spans: List<Span>) -> Address? {
   claim every other: Snapshot {
     if memory.agrees_on(other, spans) {
-      memory.agrees_on(other, old spans) and result == pointer_at(other, at)
+      memory.agrees_on(other, old spans) and result == @pointer_at(other, at)
     }
   }
 
-  spans.push(Span { view: none, start: try Address.of(at), size: pointer_size })
-  Address(try memory.word(at, pointer_size))
+  spans.push(Span { view: @chain.view, start: try Address.of(at), size: pointer_size })
+  Address(try memory.word(@chain.view, at, pointer_size))
 }
 
 // Says what a fresh walk finds. From here on is README.md's account of a collection, which checks
@@ -213,7 +214,7 @@ spec fn Collection.slots_wanted(self, memory: Snapshot, count: Count?) -> Int? {
 
 spec fn Collection.slot_row(self, memory: Snapshot, slot: Int) -> [Int]? {
   if @layout is :array(_) { return @object_row(memory, slot) }
-  pointer = try pointer_at(memory, slot)
+  pointer = try @pointer_at(memory, slot)
   if pointer == 0 { none } else { @object_row(memory, pointer) }
 }
 
@@ -250,13 +251,13 @@ spec fn Collection.is_among_first(
 
 // The pointer that leads to this row of a list.
 spec fn Collection.list_pointer(self, memory: Snapshot, start: Int, number: Int) -> Int? {
-  if number <= 0 { return pointer_at(memory, start) }
-  pointer_at(memory, (try @list_pointer(memory, start, number - 1)) + @step)
+  if number <= 0 { return @pointer_at(memory, start) }
+  @pointer_at(memory, (try @list_pointer(memory, start, number - 1)) + @step)
 }
 
-spec fn pointer_at(memory: Snapshot, at: Int) -> Int? {
+spec fn Collection.pointer_at(self, memory: Snapshot, at: Int) -> Int? {
   if not (0 <= at < 0xFFFF) { return none }
-  Int(try memory.get(none, at)) + 256 * Int(try memory.get(none, at + 1))
+  Int(try memory.get(@chain.view, at)) + 256 * Int(try memory.get(@chain.view, at + 1))
 }
 
 spec fn Collection.object_row(self, memory: Snapshot, object: Int) -> [Int]? {
@@ -266,14 +267,14 @@ spec fn Collection.object_row(self, memory: Snapshot, object: Int) -> [Int]? {
 spec fn Collection.first_fields(self, memory: Snapshot, object: Int, count: Int) -> [Int]? {
   claim if result is not none {
     every at, field in @fields {
-      at >= count or field.shape.items_at(memory, object + field.offset) is not none
+      at >= count or field.shape.items_at(memory, @chain.view, object + field.offset) is not none
     }
   }
 
   if count <= 0 { return [] }
   field = try @fields.get(count - 1)
   earlier = try @first_fields(memory, object, count - 1)
-  earlier + (try field.shape.items_at(memory, object + field.offset))
+  earlier + (try field.shape.items_at(memory, @chain.view, object + field.offset))
 }
 
 // `is_fresh` leaves no choice of size, ending or rows.

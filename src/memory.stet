@@ -57,16 +57,16 @@ fn position_in_banks(bank: Bank, address: Address) -> Size {
 }
 
 // Reads a little-endian number, unless any of its bytes is outside valid memory.
-pub fn Snapshot.word(self, address: Int, size: WordSize) -> u32? {
-  claim result == @number_at(address, size)
+pub fn Snapshot.word(self, view: View, address: Int, size: WordSize) -> u32? {
+  claim result == @number_at(view, address, size)
 
-  first = u32(try @get(none, address))
+  first = u32(try @get(view, address))
   if size == 1 { return first }
-  low_half = first + 0x100 * u32(try @get(none, address + 1))
+  low_half = first + 0x100 * u32(try @get(view, address + 1))
   if size == 2 { return low_half }
   low_half
-    + 0x1_0000 * u32(try @get(none, address + 2))
-    + 0x100_0000 * u32(try @get(none, address + 3))
+    + 0x1_0000 * u32(try @get(view, address + 2))
+    + 0x100_0000 * u32(try @get(view, address + 3))
 }
 
 pub fn Snapshot.differs(self, other: Snapshot, span: Span) -> Bool {
@@ -98,8 +98,8 @@ pub spec fn Snapshot.agrees_on(self, other: Snapshot, spans: [Span]) -> Bool {
 }
 
 // The little-endian number in `size` bytes. It checks `word`, so it mustn't call that.
-pub spec fn Snapshot.number_at(self, address: Int, size: Int) -> Int? {
+pub spec fn Snapshot.number_at(self, view: View, address: Int, size: Int) -> Int? {
   if size <= 0 { return 0 }
   if not (0 <= address <= 0xFFFF) { return none }
-  Int(try @get(none, address)) + 256 * (try @number_at(address + 1, size - 1))
+  Int(try @get(view, address)) + 256 * (try @number_at(view, address + 1, size - 1))
 }

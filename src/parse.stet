@@ -4,7 +4,7 @@ must not panic
 import codec
 import ./collection { Collection, Count, Distance, Field, Fields, Layout, RowLimit }
 import ./machine { Event, Window, Write }
-import ./memory { Address, Bank, WordSize, address_count }
+import ./memory { Address, Bank, View, WordSize, address_count }
 import ./query { Chain, Offset, Query, max_hops }
 import ./shape { Bit, ItemCount, Shape }
 import ./tool { Request }
@@ -102,15 +102,22 @@ fn distance(text: Str) -> Distance? { Distance.of(try number(text)) }
 
 fn row_limit(text: Str) -> RowLimit? { RowLimit.of(try number(text)) }
 
-// An address such as `0x2000` or `[[0x2000]+8]-2`, where brackets read a pointer.
+// An address such as `0x2000` or `[[0x2000]+8]-2`, where brackets read a pointer. It may begin with
+// a bank, as in `3:0x8000`.
 pub fn chain(text: Str) -> Chain? {
+  (bank_text, rest) = text.cut(':')
+  address = rest else return chain_in(none, text)
+  chain_in(try Bank.of(try number(bank_text)), address)
+}
+
+fn chain_in(view: View, text: Str) -> Chain? {
   hops = text.skip(0, "[")
   parts = (try text.slice(hops, text.size)).split(']').list()
   base = try parts.first()
   var offsets = List<Offset>()
   for step in parts[1..] { offsets.push(try offset(step)) }
   if offsets.size != hops or hops > max_hops { return none }
-  Chain { base: try Address.of(try number(base)), offsets }
+  Chain { view, base: try Address.of(try number(base)), offsets }
 }
 
 fn offset(text: Str) -> Offset? {

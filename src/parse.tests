@@ -21,8 +21,8 @@ test "a shape that's malformed or out of range is refused" {
 }
 
 test "a chain has an offset for each pointer" {
-  expect chain("8192") == Chain { base: 0x2000, offsets: [] }
-  expect chain("[[[0x2000]+0x10]]-2") == Chain { base: 0x2000, offsets: [16, 0, -2] }
+  expect chain("8192") == Chain { view: none, base: 0x2000, offsets: [] }
+  expect chain("[[[0x2000]+0x10]]-2") == Chain { view: none, base: 0x2000, offsets: [16, 0, -2] }
   expect chain("{"[".repeat(16)}1{"]".repeat(16)}") is not none
 }
 
@@ -33,6 +33,22 @@ test "a chain that's malformed or out of range is refused" {
 
   for text in ["0x10000", "[1]+0x10000", "[1]-0x10000"] { expect chain(text) is none }
   expect chain("{"[".repeat(17)}1{"]".repeat(17)}") is none
+}
+
+test "an address may begin with a bank" {
+  expect chain("0:0x8000") == Chain { view: 0, base: 0x8000, offsets: [] }
+  expect chain("0x3F:[0x2000]+4") == Chain { view: 63, base: 0x2000, offsets: [4] }
+  expect chain("9:{"[".repeat(16)}1{"]".repeat(16)}") is not none
+}
+
+test "any other colon in an address is refused" {
+  for bank in ["", "64", "0x40", "-1", "+1", "0x", "none", "[9]", "9:9", "9:", "9".repeat(20)] {
+    expect chain("{bank}:0x8000") is none
+  }
+
+  for text in [":", "9:", "9:1:", "[9:1]", "9:[9:1]", "[1]+9:2", "[1]:9", "9:0x10000"] {
+    expect chain(text) is none
+  }
 }
 
 test "every write and bank switch can be sent" (event: Event) {
@@ -60,7 +76,7 @@ fn written_chain(wanted: Chain) -> Text {
     address = "[{address}]{if step < 0 { "-" } else { "+" }}0x{step.abs().hex(1)}"
   }
 
-  address
+  if wanted.view is some(bank) { "{bank}:{address}" } else { address }
 }
 
 fn written_query(wanted: Query) -> Text {
@@ -135,7 +151,8 @@ test "the largest arrays, addresses and offsets are accepted" {
     expect shape(text)?.byte_count() == 65_536
   }
 
-  expect chain("[[0xFFFF]+0xFFFF]-0xFFFF") == Chain { base: 0xFFFF, offsets: [0xFFFF, -0xFFFF] }
+  expect chain("[[0xFFFF]+0xFFFF]-0xFFFF")
+    == Chain { view: none, base: 0xFFFF, offsets: [0xFFFF, -0xFFFF] }
 }
 
 test "a name has up to 64 letters, digits, underscores, dots and hyphens" {

@@ -1,7 +1,7 @@
 // What a tool asks to watch: a chain of pointers, and the shape of what's at its end.
 must not panic
 
-import ./memory { Address, Snapshot, Span, Target, address_count }
+import ./memory { Address, Snapshot, Span, Target, View, address_count }
 import ./reading { Reading }
 import ./shape { Shape }
 
@@ -13,7 +13,8 @@ const one_byte: Shape = Shape { word_size: 1, low_bit: 0, high_bit: 7 }
 pub type Offset = Int where -address_count < it < address_count
 
 // A walk begins at `base`. For each offset, it reads the pointer where it is, and adds the offset.
-pub data Chain { base: Address, offsets: List<Offset> } where offsets.size <= max_hops
+// Everything that it reaches is read in `view`.
+pub data Chain { view: View, base: Address, offsets: List<Offset> } where offsets.size <= max_hops
 
 pub data Query { chain: Chain, shape: Shape }
 
@@ -25,6 +26,7 @@ pub fn Query.walk(self, memory: Snapshot) -> Walk {
   claim @is_fresh(memory, result.reading)
   claim @depends_only_on(memory, result.spans)
 
+  view = @chain.view
   var target: Target = @chain.base, spans = List<Span>()
   for hop, offset in @chain.offsets {
     invariant @chain.target_after(memory, hop) == target
@@ -32,16 +34,16 @@ pub fn Query.walk(self, memory: Snapshot) -> Walk {
     // Each pointer so far has its span, at its own position.
     invariant spans.size == hop and every done in 0..hop { @is_noted(memory, spans, done) }
 
-    spans.push(Span { view: none, start: target, size: pointer_size })
-    target = follow(memory, target, offset) else {
+    spans.push(Span { view, start: target, size: pointer_size })
+    target = follow(memory, view, target, offset) else {
       // No later hop can mend the chain, so the walk depends on nothing past this pointer.
       proof stays_broken(@chain, memory, hop + 1, @chain.offsets.size)
       return Walk { reading: :broken, spans }
     }
   }
 
-  spans.push(Span { view: none, start: target, size: @shape.byte_count() })
-  items = @shape.read(memory, target) else return Walk { reading: :broken, spans }
+  spans.push(Span { view, start: target, size: @shape.byte_count() })
+  items = @shape.read(memory, view, target) else return Walk { reading: :broken, spans }
   Walk { reading: :value(items), spans }
 }
 
@@ -74,10 +76,10 @@ pub fn Query.only_number(self, memory: Snapshot, edit spans: List<Span>) -> Int?
   if walk.reading is :value(items) { items[0] } else { none }
 }
 
-fn follow(memory: Snapshot, at: Target, offset: Offset) -> Target? {
-  claim result == pointed_to(memory, at, offset)
+fn follow(memory: Snapshot, view: View, at: Target, offset: Offset) -> Target? {
+  claim result == pointed_to(memory, view, at, offset)
 
-  pointer = try memory.word(at, pointer_size)
+  pointer = try memory.word(view, at, pointer_size)
 
   // A large offset could carry a null pointer into valid memory.
   if pointer == null { none } else { Int(pointer) + offset }
@@ -87,8 +89,8 @@ fn follow(memory: Snapshot, at: Target, offset: Offset) -> Target? {
 pub spec fn Query.is_fresh(self, memory: Snapshot, reading: Reading) -> Bool {
   end = @chain.target_after(memory, @chain.offsets.size) else return reading is :broken
   match reading {
-    :value(items) => @shape.describes(memory, end, items)
-    :broken => @shape.describes(memory, end, none)
+    :value(items) => @shape.describes(memory, @chain.view, end, items)
+    :broken => @shape.describes(memory, @chain.view, end, none)
     :rows(_, _) => false
   }
 }
@@ -96,22 +98,22 @@ pub spec fn Query.is_fresh(self, memory: Snapshot, reading: Reading) -> Bool {
 // Where the chain ends, if that's in valid memory.
 pub spec fn Chain.address_in(self, memory: Snapshot) -> Int? {
   end = try @target_after(memory, @offsets.size)
-  if memory.get(none, end) is none { none } else { end }
+  if memory.get(@view, end) is none { none } else { end }
 }
 
 pub spec fn Query.only_number_in(self, memory: Snapshot) -> Int? {
-  @shape.item_at(memory, try @chain.target_after(memory, @chain.offsets.size), 0)
+  @shape.item_at(memory, @chain.view, try @chain.target_after(memory, @chain.offsets.size), 0)
 }
 
 spec fn Chain.target_after(self, memory: Snapshot, hops: Int) -> Int? {
   if hops <= 0 { return @base }
-  pointed_to(memory, try @target_after(memory, hops - 1), try @offsets.get(hops - 1))
+  pointed_to(memory, @view, try @target_after(memory, hops - 1), try @offsets.get(hops - 1))
 }
 
 // A pointer has 16 bits, and leads nowhere if it's zero. This checks `follow`, so it mustn't call
 // that or share its constants.
-spec fn pointed_to(memory: Snapshot, at: Int, offset: Int) -> Int? {
-  match (try memory.get(none, at), try memory.get(none, at + 1)) {
+spec fn pointed_to(memory: Snapshot, view: View, at: Int, offset: Int) -> Int? {
+  match (try memory.get(view, at), try memory.get(view, at + 1)) {
     (0, 0) => none
     (low, high) => 256 * Int(high) + Int(low) + offset
   }
@@ -126,7 +128,7 @@ spec fn Query.is_noted(self, memory: Snapshot, spans: [Span], hop: Int) -> Bool 
   start = @chain.target_after(memory, hop) else return true
   span = spans.get(hop) else return false
   size = if hop < @chain.offsets.size { pointer_size } else { @shape.byte_count() }
-  span.start == start and span.size == size
+  span.view == @chain.view and span.start == start and span.size == size
 }
 
 // `is_fresh` leaves no choice, so a value can't pass for broken, or for another value.

@@ -1,7 +1,7 @@
 // How the bytes at the end of a chain become numbers.
 must not panic
 
-import ./memory { Snapshot, Span, Target, WordSize, address_count }
+import ./memory { Snapshot, Span, Target, View, WordSize, address_count }
 
 pub type ItemCount = Int where 1 <= it <= address_count
 type ItemIndex = Int where 0 <= it < address_count
@@ -22,19 +22,19 @@ pub fn Shape.byte_count(self) -> Int { @count * @word_size }
 pub fn Shape.is_one_unsigned_number(self) -> Bool { @count == 1 and not @is_signed }
 
 // Returns none unless every item is in valid memory.
-pub fn Shape.read(self, memory: Snapshot, start: Target) -> List<Int>? {
-  claim @describes(memory, start, result)
+pub fn Shape.read(self, memory: Snapshot, view: View, start: Target) -> List<Int>? {
+  claim @describes(memory, view, start, result)
 
   var items = List<Int>()
-  for index in 0..@count { items.push(try @item(memory, start, index)) }
+  for index in 0..@count { items.push(try @item(memory, view, start, index)) }
 
   items
 }
 
-fn Shape.item(self, memory: Snapshot, start: Target, index: ItemIndex) -> Int? {
-  claim result == @item_at(memory, start, index)
+fn Shape.item(self, memory: Snapshot, view: View, start: Target, index: ItemIndex) -> Int? {
+  claim result == @item_at(memory, view, start, index)
 
-  @field(try memory.word(start + index * @word_size, @word_size))
+  @field(try memory.word(view, start + index * @word_size, @word_size))
 }
 
 fn Shape.field(self, word: u32) -> Int {
@@ -46,20 +46,26 @@ fn Shape.field(self, word: u32) -> Int {
 }
 
 // What follows checks `item`, `field` and `Snapshot.word`, so it mustn't call them.
-pub spec fn Shape.describes(self, memory: Snapshot, start: Int, found: List<Int>?) -> Bool {
-  items = found else return any index in 0..@count { @item_at(memory, start, index) is none }
+pub spec fn Shape.describes(
+  self,
+  memory: Snapshot,
+  view: View,
+  start: Int,
+  found: List<Int>?,
+) -> Bool {
+  items = found else return any index in 0..@count { @item_at(memory, view, start, index) is none }
   items.size == @count
-    and every index in 0..@count { @item_at(memory, start, index) == items[index] }
+    and every index in 0..@count { @item_at(memory, view, start, index) == items[index] }
 }
 
 // The same, as one list.
-pub spec fn Shape.items_at(self, memory: Snapshot, start: Int) -> [Int]? {
-  if any index in 0..@count { @item_at(memory, start, index) is none } { return none }
-  range_list(0, @count).map(index => @item_at(memory, start, index) else 0)
+pub spec fn Shape.items_at(self, memory: Snapshot, view: View, start: Int) -> [Int]? {
+  if any index in 0..@count { @item_at(memory, view, start, index) is none } { return none }
+  range_list(0, @count).map(index => @item_at(memory, view, start, index) else 0)
 }
 
-pub spec fn Shape.item_at(self, memory: Snapshot, start: Int, index: Int) -> Int? {
-  @value_in(try memory.number_at(start + index * @word_size, @word_size))
+pub spec fn Shape.item_at(self, memory: Snapshot, view: View, start: Int, index: Int) -> Int? {
+  @value_in(try memory.number_at(view, start + index * @word_size, @word_size))
 }
 
 // In two's complement, the highest bit takes away what it would otherwise add.
@@ -71,12 +77,13 @@ spec fn Shape.value_in(self, word: Int) -> Int {
 
 pub proof fn items_still_hold(
   shape: Shape,
+  view: View,
   start: Target,
   items: List<Int>?,
   before: Snapshot,
   after: Snapshot,
 ) {
-  require shape.describes(before, start, items)
-  require before.agrees(after, Span { view: none, start, size: shape.byte_count() })
-  claim items == shape.items_at(after, start)
+  require shape.describes(before, view, start, items)
+  require before.agrees(after, Span { view, start, size: shape.byte_count() })
+  claim items == shape.items_at(after, view, start)
 }

@@ -3,7 +3,7 @@ import ./parse
 
 fn read_as(text: Str, start: Target) -> List<Int>? {
   shape = parse.shape(text) else panic("not a shape")
-  shape.read(memory_after(["write 0x7FFC 3412FE80"]), start)
+  shape.read(memory_after(["write 0x7FFC 3412FE80"]), none, start)
 }
 
 test "words are little-endian, and signed ones are two's complement" {
