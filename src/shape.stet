@@ -25,6 +25,11 @@ pub fn Shape.is_one_unsigned_number(self) -> Bool { @count == 1 and not @is_sign
 pub fn Shape.read(self, memory: Snapshot, view: View, start: Target) -> List<Int>? {
   claim @describes(memory, view, start, result)
 
+  // The loop has a copy for the game's own view, so that it doesn't ask about a bank at every byte.
+  if view is none { @items(memory, none, start) } else { @items(memory, view, start) }
+}
+
+inline fn Shape.items(self, memory: Snapshot, view: View, start: Target) -> List<Int>? {
   var items = List<Int>()
   for index in 0..@count { items.push(try @item(memory, view, start, index)) }
 
