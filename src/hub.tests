@@ -11,6 +11,7 @@ const tool_count = 2
 type Action = poke(address: Int, byte: Int) | show(window: Int, bank: Int?)
 
 data Subject {
+  bank: Int? = none,
   base: Int,
   offsets: List<Int>,
   word_size: Int,
@@ -38,7 +39,7 @@ data ModelWatch { wanted: Wanted, last_lines: List<Text> }
 
 data Model {
   history: List<Action> = [],
-  finished: List<Action> = [],
+  finished: List<Action>? = none,  // There's no valid memory until a frame has ended.
   watches: List<Map<Text, ModelWatch>> = List.filled_by(tool_count, _ => Map()),
 }
 
@@ -62,6 +63,12 @@ fn Replay.place(self, address: Int) -> (Int, Int)? {
   if address < 0x2000 or address > 0xFFFF { return none }
   if address < 0x8000 { return (-1, address) }
   (try @windows.get(address / 0x2000 - 4), address % 0x2000)
+}
+
+// The memory as if all four windows showed the subject's bank, if it names one.
+fn Replay.seen_by(self, subject: Subject) -> Replay {
+  bank = subject.bank else return self
+  Replay { ..self, windows: Map.of_pairs([(0, bank), (1, bank), (2, bank), (3, bank)]) }
 }
 
 fn Replay.number(self, address: Int, size: Int) -> Int? {
@@ -97,11 +104,14 @@ fn Replay.numbers(self, subject: Subject) -> Text? {
 
 fn Replay.lines(self, name: Str, wanted: Wanted) -> List<Text> {
   match wanted {
-    :one(subject) => if @numbers(subject) is some(text) { return ["value {name}{text}\n"] }
-    :group(group) => if @objects(group) is some((objects, ending)) {
+    :one(subject) => if @seen_by(subject).numbers(subject) is some(text) {
+      return ["value {name}{text}\n"]
+    }
+    :group(group) => if @seen_by(group.start).objects(group, self) is some((objects, ending)) {
+      seen = @seen_by(group.start)
       var lines: List<Text> = ["rows {name} {objects.size} {ending}\n"]
       for number, object in objects {
-        lines.push("row {name} {number}{@fields(group, object) else " broken"}\n")
+        lines.push("row {name} {number}{seen.fields(group, object) else " broken"}\n")
       }
 
       return lines
@@ -111,8 +121,8 @@ fn Replay.lines(self, name: Str, wanted: Wanted) -> List<Text> {
   ["broken {name}\n"]
 }
 
-// Where each row's object is, and the ending.
-fn Replay.objects(self, group: Group) -> (List<Int?>, Text)? {
+// Where each row's object is, and the ending. A count starts again from the game's own windows.
+fn Replay.objects(self, group: Group, game: Replay) -> (List<Int?>, Text)? {
   start = try @address(group.start)
   if @place(start) is none { return none }
   var objects = List<Int?>()
@@ -130,7 +140,10 @@ fn Replay.objects(self, group: Group) -> (List<Int?>, Text)? {
   }
 
   var size = group.limit
-  if group.count is some(count) { size = try (try @numbers(count)).trim().to_int() }
+  if group.count is some(count) {
+    size = try (try game.seen_by(count).numbers(count)).trim().to_int()
+  }
+
   for number in 0..size {
     if number == group.limit { return (objects, "more") }
     slot = start + number * group.step
@@ -178,7 +191,7 @@ fn Subject.address_text(self) -> Text {
     address = "[{address}]{if offset < 0 { "" } else { "+" }}{offset}"
   }
 
-  address
+  if @bank is some(bank) { "{bank}:{address}" } else { address }
 }
 
 fn Wanted.request(self, name: Str) -> Text {
@@ -217,14 +230,30 @@ fn sort_of_line(group: Group, line: Str) -> Text {
   }
 }
 
+// Names the parts of a watch that start in a named bank that no window shows.
+fn Replay.switched_out_parts(self, wanted: Wanted) -> List<Text> {
+  parts: List<(Text, Subject?)> = match wanted {
+    :one(subject) => [("value", subject)]
+    :group(group) => [(group.kind.name, group.start), ("count", group.count)]
+  }
+
+  parts.filter_map(((name, part)) => {
+    subject = try part
+    is_shown = @windows.values().has(try subject.bank)
+    if is_shown or subject.base < 0x8000 { none } else { name }
+  })
+}
+
 // Takes the same random steps in the hub and in the model.
 type Trial {
   rng: random.Rng,
   has_collections: Bool,
+  names_banks: Bool,
   hub: Hub = Hub(),
   model: Model = Model {},
   reported: Set<Rarity> = Set(),
   reported_sorts: Set<Text> = Set(),
+  reported_unseen: Set<Text> = Set(),
 }
 
 fn Trial.near_edge(edit self) -> Int {
@@ -278,6 +307,8 @@ fn Trial.random_subject(edit self) -> Subject {
   }
 
   Subject {
+    // The game never switches in bank 63.
+    bank: if @names_banks { [none, none, 0, 0, 1, 1, 63][@rng.below(7)] } else { none },
     base: @near_edge(),
     offsets,
     word_size,
@@ -327,7 +358,8 @@ fn Trial.toggle_watch(edit self) {
   is_group = @has_collections and @rng.below(4) > 0
   wanted: Wanted = if is_group { :group(@random_group()) } else { :one(@random_subject()) }
   @hub.answer(id, parse.request(wanted.request(name)))
-  last_lines = replay(@model.finished).lines(name, wanted)
+  last_lines =
+    @model.finished.map(past => replay(past).lines(name, wanted)) else ["broken {name}\n"]
   expect @output(id) == last_lines.join("")
   @model.watches[id][name] = ModelWatch { wanted, last_lines }
 }
@@ -335,7 +367,7 @@ fn Trial.toggle_watch(edit self) {
 fn Trial.end_frame(edit self, number: Int) {
   @hub.end_frame(number)
   @model.finished = @model.history
-  state = replay(@model.finished)
+  state = replay(@model.history)
   for id in 0..tool_count {
     var expected = ""
     for name in @model.watches[id].keys().sorted() {
@@ -348,6 +380,8 @@ fn Trial.end_frame(edit self, number: Int) {
           :one(subject) => @reported.extend(rarities_in(subject, line))
           :group(group) => @reported_sorts.add(sort_of_line(group, line))
         }
+
+        @reported_unseen.extend(state.switched_out_parts(watch.wanted))
       }
 
       watch.last_lines = lines
@@ -364,8 +398,8 @@ fn Trial.restart_emulator(edit self) {
   for id in 0..tool_count { expect @output(id) == "offline\nonline\n" }
 }
 
-fn play_game(seed: Int, has_collections: Bool = false) -> Trial {
-  var trial = Trial { rng: random.new(seed), has_collections }
+fn play_game(seed: Int, has_collections: Bool = false, names_banks: Bool = false) -> Trial {
+  var trial = Trial { rng: random.new(seed), has_collections, names_banks }
   expect trial.hub.attach_emulator()
   for id in 0..tool_count {
     expect trial.hub.add_tool() == id and trial.output(id) == "online\n"
@@ -409,4 +443,15 @@ test "of a collection, tools are told exactly the lines of a fresh walk that the
       expect sorts.has("{kind.name} {event}")
     }
   }
+}
+
+test "an address that names a bank is read as if all four windows showed it" {
+  set_time_limit(120s)
+  first_seed = each(0, 10, 20)
+  var parts = Set<Text>()
+  for seed in first_seed..first_seed + 10 {
+    parts.add_all(play_game(seed, has_collections: true, names_banks: true).reported_unseen)
+  }
+
+  expect parts == Set<Text>.of(["value", "array", "table", "list", "count"])
 }

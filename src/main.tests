@@ -871,3 +871,13 @@ test "a named bank is only seen as it stood at a frame's end, even when the emul
     expect changes_in(1, "write 0x8000 03\n") == "value a 0\nvalue b 0\nvalue c 0\n"
   })
 }
+
+test "a map that names its bank is sent once, however often the music takes its window" {
+  with_game(() => {
+    expect changes_in(0, "bank 0 5\nwrite 0x8000 0909\nbank 0 3\nwrite 0x8000 0102\n") is none
+    expect ask("watch map u8[2] 3:0x8000") == "value map 1 2\n"
+    frames = List.filled_by(600, n => "bank 0 {if n % 4 == 3 { 5 } else { 3 }}\nframe {n}\n")
+    expect play(frames.join("")) == ""
+    expect changes_in(600, "bank 0 3\nwrite 0x8001 04\nbank 0 5\n") == "value map 1 4\n"
+  })
+}

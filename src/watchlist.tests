@@ -84,3 +84,10 @@ test "a collection counts for the same bytes, whatever its kind or its size" {
   expect game.watch("rest", "u8[537]", "0") fails :too_many_bytes
   expect game.watch("rest", "u8[536]", "0") == :broken
 }
+
+test "a watch that names a bank counts for the same bytes" {
+  var game = Game { lines: [] }
+  _ = game.watch("most", "u8[65535]", "3:0")
+  expect game.watch("two", "u16", "3:0x8000") fails :too_many_bytes
+  expect game.watch("one", "u8", "3:0x8000") == :value([0])
+}
