@@ -28,6 +28,7 @@ fn main() {
   for dismissal in Dismissal.all { dismissed_tool(edit game.connection, port, dismissal) }
   var tools = List.filled_by(tool_count, _ => connect(port, "subscribe", "online"))
   longest_lists(edit game.connection, edit tools)
+  every_bank(edit game.connection, edit tools)
   fullest_hub(edit game.connection, edit tools)
 
   if exec.stop(server, :term, 10s) is not :exited(0) { panic("the hub didn't stop cleanly") }
@@ -199,6 +200,53 @@ fn longest_lists(edit game: Connection, edit tools: [Client]) {
     }
   }
 
+  unwatch_all(edit tools, names)
+}
+
+// Like `fullest_hub`, but each tool follows the longest chains through all 64 banks, which hold
+// different bytes and are all switched out when a frame ends.
+fn every_bank(edit game: Connection, edit tools: [Client]) {
+  names = List.filled_by(watch_count, number => number.zero_pad(64))
+  chain = "{"[".repeat(16)}0x3100{"]".repeat(16)}+2"
+  for edit tool in tools {
+    for at, name in names {
+      tool.connection.send("watch {name} u8[64] {at % 64}:{chain}\n")
+    }
+
+    for name in names { hear(edit tool.connection, ["broken {name}"]) }
+  }
+
+  for frame in 0..2 {
+    for bank in 0..64 {
+      game.send("bank 0 {bank}\nwrite 0x8000 {(frame + bank).hex(2).repeat(0x2000)}\n")
+
+      // The game writes each node through window 0, and points to it through any of the four.
+      var node = 0x3100
+      for hop in 0..16 {
+        next = 0x80FF + hop * 0x200 + frame * 0x80
+        game.send("write {node} {u16_hex(next + hop % 4 * 0x2000)}\n")
+        node = next
+      }
+    }
+
+    game.send("bank 0 none\nframe {frame}\n")
+    var expected = "frame {frame}\n"
+    for at, name in names {
+      expected.add("value {name}{" {frame + at % 64}".repeat(64)}\n")
+    }
+
+    expected.add("end\n")
+    for edit tool in tools {
+      if tool.connection.read_exact(expected.size) != expected {
+        panic("a bank's bytes were wrong")
+      }
+    }
+  }
+
+  unwatch_all(edit tools, names)
+}
+
+fn unwatch_all(edit tools: [Client], names: [Text]) {
   for edit tool in tools {
     for name in names { tool.connection.send("unwatch {name}\n") }
     for name in names { hear(edit tool.connection, ["removed {name}"]) }
