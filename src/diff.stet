@@ -26,7 +26,7 @@ pub fn page_behind(view: View, page: Int) -> Int {
 pub type Diff {
   pub readonly before: Snapshot,
   pub readonly after: Snapshot,
-  pub readonly changed_pages: List<Int>,
+  pub readonly changed_pages: Set<Int>,
 }
   claim every view: View, address: Int {
     @before.get(view, address) == @after.get(view, address)
@@ -39,7 +39,7 @@ pub fn Diff.new(take before: Snapshot, take after: Snapshot) -> Diff {
     changed_pages.append(changes_among(before, after, bank, first_window_page, pages_per_bank))
   }
 
-  Diff { before, after, changed_pages }
+  Diff { before, after, changed_pages: Set.of(changed_pages) }
 }
 
 // Which of `count` pages in a view have changed.

@@ -43,18 +43,21 @@ pub fn Readers.remove(edit self, name: Str, spans: [Span]) {
   }
 }
 
-pub fn Readers.of_pages(self, pages: [Int]) -> Set<Text> {
+pub fn Readers.of_pages(self, pages: Set<Int>) -> Set<Text> {
   claim every name: Text {
     result.has(name) == any page in pages { @has(page, name) }
   }
 
+  // A frame may change thousands of the banks' pages, which mustn't slow a tool that reads none.
   var found = Set<Text>()
-  for at, page in pages {
-    invariant every name: Text {
-      found.has(name) == any done in pages[..at] { @has(done, name) }
+  if @by_page.size < pages.size {
+    for page, names in @by_page {
+      if pages.has(page) { found.add_all(names) }
     }
-
-    if @by_page.get(page) is some(names) { found.add_all(names) }
+  } else {
+    for page in pages {
+      if @by_page.get(page) is some(names) { found.add_all(names) }
+    }
   }
 
   found

@@ -19,7 +19,7 @@ test "a watch follows its object, and forgets where that used to be" {
   var game = Game { lines: ["write 0x2000 0030", "write 0x3004 64"] }
   expect game.watch("hp", "u8", "[0x2000]+4") == :value([100])
   expect game.frame(["write 0x2000 0040", "write 0x4004 64"]).is_empty()
-  expect game.watchlist.readers.of_pages([0x30]).is_empty()
+  expect game.watchlist.readers.of_pages(Set<Int>.of([0x30])).is_empty()
   expect game.frame(["write 0x3004 01"]).is_empty()
   expect game.frame(["write 0x4004 63"]) == [("hp", :value([99]))]
 }
