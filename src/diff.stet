@@ -1,7 +1,7 @@
 // What changed from the end of one frame to the end of the next.
 must not panic
 
-import ./memory { Snapshot, Span, View, address_count, bank_count, bank_size, windows_start }
+import ./memory { Bank, Snapshot, Span, View, address_count, bank_count, bank_size, windows_start }
 
 const page_size = 256
 const page_count = address_count / page_size
@@ -36,7 +36,28 @@ pub type Diff {
 pub fn Diff.new(take before: Snapshot, take after: Snapshot) -> Diff {
   var changed_pages = changes_among(before, after, none, 0, page_count)
   for bank in 0..bank_count {
+    invariant lists_changes(changed_pages, before, after, none, 0, address_count)
+    invariant every done in 0..bank {
+      lists_changes(changed_pages, before, after, done, windows_start, windows_start + bank_size)
+    }
+
     changed_pages.append(changes_among(before, after, bank, first_window_page, pages_per_bank))
+  }
+
+  // A bank's byte is the same through every window, and work RAM is the same in every view.
+  prove every bank: Bank, address: Int {
+    before.get(bank, address) == after.get(bank, address)
+      or changed_pages.has(page_behind(bank, page_of(address)))
+  } by {
+    if windows_start <= address < address_count {
+      spec first = windows_start + address % bank_size
+      prove before.get(bank, address) == before.get(bank, first)
+        and after.get(bank, address) == after.get(bank, first)
+      prove page_behind(bank, page_of(address)) == page_behind(bank, page_of(first))
+    } else {
+      prove before.get(bank, address) == before.get(none, address)
+        and after.get(bank, address) == after.get(none, address)
+    }
   }
 
   Diff { before, after, changed_pages: Set.of(changed_pages) }
@@ -51,9 +72,12 @@ fn changes_among(
   count: Int,
 ) -> List<Int> {
   proved require 0 <= first < page_count, 0 <= count <= page_count - first
+  claim lists_changes(result, before, after, view, first * page_size, (first + count) * page_size)
 
   var changed = List<Int>()
   for page in first..first + count {
+    invariant lists_changes(changed, before, after, view, first * page_size, page * page_size)
+
     if before.differs(after, Span { view, start: page * page_size, size: page_size }) {
       changed.push(page_behind(view, page))
     }
@@ -64,4 +88,20 @@ fn changes_among(
 
 pub fn Diff.touches(self, spans: [Span]) -> Bool {
   spans.any(span => @before.differs(@after, span))
+}
+
+// Each byte from `start` up to `end` in this view is unchanged, or else `pages` has its page.
+spec fn lists_changes(
+  pages: [Int],
+  before: Snapshot,
+  after: Snapshot,
+  view: View,
+  start: Int,
+  end: Int,
+) -> Bool {
+  every address in 0..address_count {
+    if start <= address < end and before.get(view, address) != after.get(view, address) {
+      pages.has(page_behind(view, page_of(address)))
+    }
+  }
 }

@@ -52,10 +52,18 @@ pub fn Readers.of_pages(self, pages: Set<Int>) -> Set<Text> {
   var found = Set<Text>()
   if @by_page.size < pages.size {
     for page, names in @by_page {
+      invariant every name: Text {
+        found.has(name) == any done in pages { not _rest.has(done) and @has(done, name) }
+      }
+
       if pages.has(page) { found.add_all(names) }
     }
   } else {
     for page in pages {
+      invariant every name: Text {
+        found.has(name) == any done in pages { not _rest.has(done) and @has(done, name) }
+      }
+
       if @by_page.get(page) is some(names) { found.add_all(names) }
     }
   }
