@@ -1,10 +1,10 @@
 // A game's objects, in an array, a table of pointers or a linked list, read as one row each.
 must not panic
 
-import ./memory { Address, Snapshot, Span, address_count }
-import ./query { Chain, Query, Walk, null, pointer_size }
+import ./memory { Address, Snapshot, Span, View, address_count }
+import ./query { Chain, Query, Walk, null, pointer_size, same_target_in_view }
 import ./reading { Ending, Reading, Row }
-import ./shape { Shape, items_still_hold }
+import ./shape { Shape, items_still_hold, same_items_in_view }
 
 const max_rows = 1024
 const max_fields = 16
@@ -194,6 +194,11 @@ pub spec fn Collection.depends_only_on(self, memory: Snapshot, walk: Walk) -> Bo
   }
 }
 
+pub spec fn Collection.reads_in(self, view: View) -> Bool {
+  view == @chain.view
+    or (@layout is :array(some(count)) | :table(some(count)) and view == count.chain.view)
+}
+
 spec fn Collection.describes_slots(
   self,
   memory: Snapshot,
@@ -299,4 +304,59 @@ pub proof fn no_object_is_listed_twice(
       and row == list.object_row(memory, object)
       and every earlier in 0..number { list.list_pointer(memory, start, earlier) != object }
   }
+}
+
+pub proof fn other_views_make_no_difference(
+  objects: Collection,
+  a: Snapshot,
+  b: Snapshot,
+  reading: Reading,
+) {
+  require objects.is_fresh(a, reading)
+  require every view: View {
+    if objects.reads_in(view) { a.looks_like(b, view) }
+  }
+
+  claim objects.is_fresh(b, reading)
+
+  same_target_in_view(objects.chain, a, b, objects.chain.offsets.size)
+  if objects.layout is :array(some(count)) | :table(some(count)) {
+    same_target_in_view(count.chain, a, b, count.chain.offsets.size)
+    same_items_in_view(count.shape, count.chain.view, a, b)
+  }
+
+  prove every object: Int {
+    objects.object_row(a, object) == objects.object_row(b, object)
+  } by {
+    same_fields_in_view(objects, a, b, object, objects.fields.size)
+  }
+
+  prove every start: Int, number: Int {
+    objects.list_pointer(a, start, number) == objects.list_pointer(b, start, number)
+  } by {
+    same_link_in_view(objects, a, b, start, number)
+  }
+}
+
+proof fn same_fields_in_view(
+  objects: Collection,
+  a: Snapshot,
+  b: Snapshot,
+  object: Int,
+  count: Int,
+) {
+  require a.looks_like(b, objects.chain.view)
+  claim objects.first_fields(a, object, count) == objects.first_fields(b, object, count)
+
+  if objects.fields.get(count - 1) is some(field) {
+    same_fields_in_view(objects, a, b, object, count - 1)
+    same_items_in_view(field.shape, objects.chain.view, a, b)
+  }
+}
+
+proof fn same_link_in_view(list: Collection, a: Snapshot, b: Snapshot, start: Int, number: Int) {
+  require a.looks_like(b, list.chain.view)
+  claim list.list_pointer(a, start, number) == list.list_pointer(b, start, number)
+
+  if number > 0 { same_link_in_view(list, a, b, start, number - 1) }
 }

@@ -135,3 +135,15 @@ spec fn Machine.took_write(self, before: Machine, start: Int, bytes: [u8]) -> Bo
 spec fn Machine.shows(self, place: Place, start: Int, end: Int) -> Bool {
   any address in start..end { @place_of(none, address) == place }
 }
+
+pub spec fn Machine.has_same_ram(self, other: Machine) -> Bool {
+  every address: RamAddress {
+    @stored_at(:in_ram(address)) == other.stored_at(:in_ram(address))
+  }
+}
+
+pub spec fn Machine.has_same_bank(self, other: Machine, bank: Bank) -> Bool {
+  every offset: BankOffset {
+    @stored_at(:in_bank(bank, offset)) == other.stored_at(:in_bank(bank, offset))
+  }
+}

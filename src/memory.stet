@@ -110,3 +110,7 @@ pub spec fn Snapshot.number_at(self, view: View, address: Int, size: Int) -> Int
   if not (0 <= address <= 0xFFFF) { return none }
   Int(try @get(view, address)) + 256 * (try @number_at(view, address + 1, size - 1))
 }
+
+pub spec fn Snapshot.looks_like(self, other: Snapshot, view: View) -> Bool {
+  every address: Int { @get(view, address) == other.get(view, address) }
+}

@@ -3,7 +3,7 @@ must not panic
 
 import ./memory { Address, Snapshot, Span, Target, View, address_count }
 import ./reading { Reading }
-import ./shape { Shape }
+import ./shape { Shape, same_items_in_view }
 
 pub const pointer_size = 2
 pub const null = 0
@@ -174,4 +174,24 @@ proof fn same_route(query: Query, spans: [Span], before: Snapshot, after: Snapsh
   }
 
   if hops > 0 { same_route(query, spans, before, after, hops - 1) }
+}
+
+pub proof fn other_views_make_no_difference(
+  query: Query,
+  a: Snapshot,
+  b: Snapshot,
+  reading: Reading,
+) {
+  require query.is_fresh(a, reading), a.looks_like(b, query.chain.view)
+  claim query.is_fresh(b, reading)
+
+  same_target_in_view(query.chain, a, b, query.chain.offsets.size)
+  same_items_in_view(query.shape, query.chain.view, a, b)
+}
+
+pub proof fn same_target_in_view(chain: Chain, a: Snapshot, b: Snapshot, hops: Int) {
+  require a.looks_like(b, chain.view)
+  claim chain.target_after(a, hops) == chain.target_after(b, hops)
+
+  if hops > 0 { same_target_in_view(chain, a, b, hops - 1) }
 }

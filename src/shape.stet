@@ -92,3 +92,10 @@ pub proof fn items_still_hold(
   require before.agrees(after, Span { view, start, size: shape.byte_count() })
   claim items == shape.items_at(after, view, start)
 }
+
+pub proof fn same_items_in_view(shape: Shape, view: View, a: Snapshot, b: Snapshot) {
+  require a.looks_like(b, view)
+  claim every start: Int, index: Int {
+    shape.item_at(a, view, start, index) == shape.item_at(b, view, start, index)
+  }
+}

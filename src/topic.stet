@@ -2,7 +2,7 @@
 must not panic
 
 import ./collection { Collection }
-import ./memory { Snapshot }
+import ./memory { Snapshot, View }
 import ./query { Query, Walk }
 import ./reading { Reading }
 
@@ -44,6 +44,14 @@ pub spec fn Topic.depends_only_on(self, memory: Snapshot, walk: Walk) -> Bool {
   }
 }
 
+// Whether this is the view of its address, or of its count's.
+pub spec fn Topic.reads_in(self, view: View) -> Bool {
+  match self {
+    :plain(value) => view == value.chain.view
+    :collection(objects) => objects.reads_in(view)
+  }
+}
+
 // If none of a walk's bytes has changed, there's no need to walk again.
 pub proof fn walk_still_holds(topic: Topic, walk: Walk, before: Snapshot, after: Snapshot) {
   require topic.is_fresh(before, walk.reading), topic.depends_only_on(before, walk)
@@ -60,5 +68,24 @@ pub proof fn only_one_reading_is_fresh(topic: Topic, memory: Snapshot, a: Readin
   match topic {
     :plain(value) => query.only_one_reading_is_fresh(value, memory, a, b)
     :collection(objects) => collection.only_one_reading_is_fresh(objects, memory, a, b)
+  }
+}
+
+pub proof fn other_views_make_no_difference(
+  topic: Topic,
+  a: Snapshot,
+  b: Snapshot,
+  reading: Reading,
+) {
+  require topic.is_fresh(a, reading)
+  require every view: View {
+    if topic.reads_in(view) { a.looks_like(b, view) }
+  }
+
+  claim topic.is_fresh(b, reading)
+
+  match topic {
+    :plain(value) => query.other_views_make_no_difference(value, a, b, reading)
+    :collection(objects) => collection.other_views_make_no_difference(objects, a, b, reading)
   }
 }
