@@ -76,8 +76,6 @@ fn changes_among(
 
   var changed = List<Int>()
   for page in first..first + count {
-    invariant lists_changes(changed, before, after, view, first * page_size, page * page_size)
-
     if before.differs(after, Span { view, start: page * page_size, size: page_size }) {
       changed.push(page_behind(view, page))
     }

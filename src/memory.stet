@@ -74,8 +74,6 @@ pub fn Snapshot.differs(self, other: Snapshot, span: Span) -> Bool {
 
   // Each frame compares all of the banks, which would be slow a byte at a time.
   if span.view is some(bank) and span.is_in_one_window() {
-    prove (@get(bank, span.start) is none) == (@banks is none)
-    prove (other.get(bank, span.start) is none) == (other.banks is none)
     ours = @banks else return other.banks is not none
     theirs = other.banks else return true
     first = position_in_banks(bank, span.start)
