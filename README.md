@@ -98,8 +98,11 @@ A name has up to 64 letters, digits, `_`, `.` and `-`, and is private to its con
 | `0x2000` | That address |
 | `[0x2000]+4` | Four bytes past where the pointer at 0x2000 points |
 | `[[0x2000]+8]-2` | A chain, which may have up to 16 pointers |
+| `3:0x8000`, `3:[0x2000]+4` | Any of those, read as if all four windows showed bank 3 |
 
 A watch is broken if one of its pointers is zero, or if any byte of a pointer or of its value is outside valid memory. Addresses don't wrap around.
+
+An address may name one bank, from 0 to 63, at its very start, and any other `:` in it is `bad_address`. The bank holds for everything that's reached from that address: the chain's pointers, the value, and a collection's pointers and objects. So `3:0x8004` and `3:0xA004` are the same byte, which is the last that the game wrote there through any window, or else zero. Its changes are reported whether the bank is switched in or not, and a bank switch alone never changes it. Work RAM is read as usual, and the limits are the same.
 
 These errors leave the tool connected: `error bad_name`, `error bad_shape`, `error bad_address`, and `error REASON NAME`, where the reason is `name_taken`, `no_such_watch`, `too_many_watches` or `too_many_bytes`.
 
@@ -108,7 +111,7 @@ These errors leave the tool connected: `error bad_name`, `error bad_shape`, `err
     collect NAME KIND ADDRESS STEP MAX FIELDS
     collect NAME KIND ADDRESS STEP MAX FIELDS COUNT_SHAPE COUNT_ADDRESS
 
-A collection is one watch of many objects, and every rule for watches applies to it. Both addresses may be chains. STEP is 0 to 65,535, and MAX is 1 to 1,024. FIELDS is 1 to 16 of `SHAPE@OFFSET`, joined by commas, each 0 to 65,535 bytes into an object. Each object is a row, numbered from 0. So `collect bullets list 0x2000 4 40 u8[2]@0,i16@2` follows up to 40 bullets, each of which points to the next from its offset 4.
+A collection is one watch of many objects, and every rule for watches applies to it. Both addresses may be chains, and each may name a bank. A count that names none is read through the game's windows, whatever ADDRESS names. STEP is 0 to 65,535, and MAX is 1 to 1,024. FIELDS is 1 to 16 of `SHAPE@OFFSET`, joined by commas, each 0 to 65,535 bytes into an object. Each object is a row, numbered from 0. So `collect bullets list 0x2000 4 40 u8[2]@0,i16@2` follows up to 40 bullets, each of which points to the next from its offset 4.
 
 | KIND | Row I's object is |
 |-|-|
@@ -137,22 +140,23 @@ There's room for 64 tools, and the next gets `error full`. Each may have 1,024 w
 
 The messages that wait for a tool may count for up to 8 MiB. That estimates the hub's memory, and isn't the size of their text: each message counts 128 bytes, each reading in a frame 128 more, and each number 8. A collection that isn't broken counts 128 for each `rows` or `row` line instead of for its reading, in a reply as well as in a frame. So there's room for 31,775 frames that change one number (about 0.8 MiB of text), or 42 that change a `u8` array of all work RAM (about 2 MiB, if it's mostly zeros). What the hub has already taken out to send isn't counted. A tool that falls further behind gets the whole frames that fitted, then `error too_slow`, and is disconnected.
 
-In one measurement, a frame that changed 200 chains and a 1 KiB map for each of 8 tools reached them all in 2 ms. One that relinked a list of 1,024 objects took 1.3 ms. The largest frame of plain watches took 0.8 s, and 63 tools that stalled, read a little and stalled again took the hub to 1.4 GB. With 21 lists of 1,024 rows for each of 64 tools, a frame that moved every object took 0.5 to 0.7 s and 340 MB. The worst collections that were tried, 1,024 tables for each tool behind the longest chains, took 2 s a frame and 1.3 GB, or 1.5 GB with stalled tools. If the hub has less memory than its tools need, it drops the emulator.
+In one measurement, a frame that changed 200 chains and a 1 KiB map for each of 8 tools reached them all in 2 ms. One that relinked a list of 1,024 objects took 1.3 ms. The largest frame of plain watches took 0.8 s, and 63 tools that stalled, read a little and stalled again took the hub to 1.4 GB. With 21 lists of 1,024 rows for each of 64 tools, a frame that moved every object took 0.5 to 0.7 s and about 300 MB. The worst collections that were tried, 1,024 tables for each tool behind the longest chains, took 2.5 s a frame and 1.7 GB, or 2.9 s and 1.8 GB when they were spread over all 64 banks. Stalled tools added 0.2 GB to a similar load. If the hub has less memory than its tools need, it drops the emulator.
 
 ## How it works
 
-`machine` follows the emulator write by write. At a frame's end, `hub` takes a snapshot of the visible `memory`, and `diff` finds the pages that changed. Each `tool` has a `watchlist`, which looks those pages up in its `readers` index. A watch's `topic` is a `query` or a `collection`. It's walked again only if one of its own bytes changed, and moves in the index if the walk took a new route. `shape` turns bytes into the numbers of a `reading`, a `report` has the part of that which the tool lacks, and each `message` waits in an `outbox`. `talk` runs the connections, and `parse` reads their lines.
+`machine` follows the emulator write by write. At a frame's end, `hub` takes a snapshot of the visible `memory` and of every bank, and `diff` finds the pages that changed. Each `tool` has a `watchlist`, which looks those pages up in its `readers` index. A watch's `topic` is a `query` or a `collection`, and each of its addresses has a *view*, which is a named bank or the game's own windows. It's walked again only if one of its own bytes changed, and moves in the index if the walk took a new route. `shape` turns bytes into the numbers of a `reading`, a `report` has the part of that which the tool lacks, and each `message` waits in an `outbox`. `talk` runs the connections, and `parse` reads their lines.
 
 ## What's proved
 
 These proofs begin where a connection hands the hub a parsed line, and stop where the hub hands a connection its tool's messages. They state the memory map, pointers, words, bit fields and limits apart from the code that implements them.
 
 - The console starts at power-on for each emulator. A write changes just the bytes that the memory map puts it in. A bank switch changes one window and no stored byte.
-- A write or a bank switch changes nothing that a tool can see. The end of a frame makes the visible memory exactly the console's, and leaves the console alone.
+- A write or a bank switch changes nothing that a tool can see. The end of a frame makes the visible memory and every bank exactly the console's, and leaves the console alone.
 - A watch's first reading, and each one that a frame reports, is what a fresh walk of its chain finds in the last finished frame.
 - A frame gives each tool exactly the readings that changed, in one message.
 - A report is never one that was already true a frame earlier, so a chain is reported as broken once until it recovers.
 - The same goes for a collection: its size, its ending, its rows and whether it's broken are as given above. Its walk always ends, with at most MAX rows, and a list's rows all come from different addresses.
+- Those walks read an address that names a bank as if all four windows showed it. If every address of a watch names one, its reading depends only on work RAM and those banks. So no window, other bank or bank switch can change it.
 - A tool that applies a collection's report has exactly the new size, ending and rows. The report's rows are in numerical order, and no part of it says what the tool already had.
 - A watch is accepted and kept unless its name is taken or it would pass a limit. `unwatch` removes just that watch. Each request gets one reply, and one that's refused is given the right reason and changes no watch.
 - An emulator is let in exactly when the hub has none. When one comes or goes, every tool keeps its watches and their readings, and is given a message that says so.
@@ -181,4 +185,4 @@ That a connected tool is still in the hub's table, and that the count of tools s
 - That a new client gets `error full` if the hub has run out of connections.
 - The limit on a line's size, the 60 s timeouts, the 5 minutes that a disconnected tool has to catch up, and shutting down.
 
-The tests compare the hub with a plain model on random games, with signed words, bit fields, arrays of up to 600 items, chains of up to 16 pointers, and collections of every kind and ending. They also run the whole server on a simulated network, with emulators that come and go at random times, and the built program at its limits. The figures for time and memory were measured by hand, and nothing checks them.
+The tests compare the hub with a plain model on random games, with signed words, bit fields, arrays of up to 600 items, chains of up to 16 pointers, collections of every kind and ending, and addresses that name a bank. They also run the whole server on a simulated network, with emulators that come and go at random times, and the built program at its limits. The figures for time and memory were measured by hand, and nothing checks them.
