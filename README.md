@@ -140,7 +140,7 @@ There's room for 64 tools, and the next gets `error full`. Each may have 1,024 w
 
 The messages that wait for a tool may count for up to 8 MiB. That estimates the hub's memory, and isn't the size of their text: each message counts 128 bytes, each reading in a frame 128 more, and each number 8. A collection that isn't broken counts 128 for each `rows` or `row` line instead of for its reading, in a reply as well as in a frame. So there's room for 31,775 frames that change one number (about 0.8 MiB of text), or 42 that change a `u8` array of all work RAM (about 2 MiB, if it's mostly zeros). What the hub has already taken out to send isn't counted. A tool that falls further behind gets the whole frames that fitted, then `error too_slow`, and is disconnected.
 
-In one measurement, a frame that changed 200 chains and a 1 KiB map for each of 8 tools reached them all in 2 ms. One that relinked a list of 1,024 objects took 1.3 ms. The largest frame of plain watches took 0.8 s, and 63 tools that stalled, read a little and stalled again took the hub to 1.4 GB. With 21 lists of 1,024 rows for each of 64 tools, a frame that moved every object took 0.5 to 0.7 s and about 300 MB. The worst collections that were tried, 1,024 tables for each tool behind the longest chains, took 2.5 s a frame and 1.7 GB, or 2.9 s and 1.8 GB when they were spread over all 64 banks. Stalled tools added 0.2 GB to a similar load. If the hub has less memory than its tools need, it drops the emulator.
+In one measurement, a frame that changed 200 chains and a 1 KiB map for each of 8 tools reached them all in 2 ms. One that relinked a list of 1,024 objects took 1.3 ms. The largest frame of plain watches took 0.8 s, and 63 tools that stalled, read a little and stalled again took the hub to 1.4 GB. With 21 lists of 1,024 rows for each of 64 tools, a frame that moved every object took 0.5 to 0.7 s and about 300 MB, or 530 MB with tools that fell behind. The worst collections that were tried, 1,024 tables for each tool behind the longest chains, took 2.5 s a frame and 1.7 GB, or 2.9 s and 1.8 GB when they were spread over all 64 banks. Stalled tools added 0.2 GB to a similar load. If the hub has less memory than its tools need, it drops the emulator.
 
 ## How it works
 
