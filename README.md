@@ -148,25 +148,25 @@ In one measurement, a frame that changed 200 chains and a 1 KiB map for each of 
 
 ## What's proved
 
-These proofs begin where a connection hands the hub a parsed line, and stop where the hub hands a connection its tool's messages. They state the memory map, pointers, words, bit fields and limits apart from the code that implements them.
+The proofs cover what the hub does between understanding a line and queueing the messages for it. Reading the line is only tested, including which bank it names and whether it's a `bad_name`, `bad_shape` or `bad_address`. So is writing the messages and sending them. The proofs say nothing about speed, and assume that the hub has enough memory. If it runs out, any client may be disconnected, or the process may end.
 
 - The console starts at power-on for each emulator. A write changes just the bytes that the memory map puts it in. A bank switch changes one window and no stored byte.
-- A write or a bank switch changes nothing that a tool can see. The end of a frame makes the visible memory and every bank exactly the console's, and leaves the console alone.
+- Tools see no write or bank switch until its frame ends. Then they see the console's memory and every bank exactly as they stand.
 - A watch's first reading, and each one that a frame reports, is what a fresh walk of its chain finds in the last finished frame.
 - A frame gives each tool exactly the readings that changed, in one message.
-- A report is never one that was already true a frame earlier, so a chain is reported as broken once until it recovers.
-- The same goes for a collection: its size, its ending, its rows and whether it's broken are as given above. Its walk always ends, with at most MAX rows, and a list's rows all come from different addresses.
-- Those walks read an address that names a bank as if all four windows showed it. If every address of a watch names one, its reading depends only on work RAM and those banks. So no window, other bank or bank switch can change it.
-- A tool that applies a collection's report has exactly the new size, ending and rows. The report's rows are in numerical order, and no part of it says what the tool already had.
-- A watch is accepted and kept unless its name is taken or it would pass a limit. `unwatch` removes just that watch. Each request gets one reply, and one that's refused is given the right reason and changes no watch.
+- A frame never reports what was already true a frame earlier, so a chain is reported as broken once until it recovers.
+- Those rules hold for a collection too. Its size, its ending, its rows and whether it's broken are as "Collections" says. Its walk always ends, with at most MAX rows, and a list's rows all come from different addresses.
+- An address that names a bank is read as if all four windows showed it. If every address of a watch names one, its reading depends only on work RAM and those banks, so a bank switch alone never changes it.
+- A tool that applies a collection's lines has exactly the new size, ending and rows. The rows come in numerical order, and no line says what the tool already had.
+- A well-formed watch is accepted and kept unless its name is taken or it would pass a limit. `unwatch` removes just that watch. Each well-formed request gets one reply, and one that's refused is given the right reason and changes no watch.
 - An emulator is let in exactly when the hub has none. When one comes or goes, every tool keeps its watches and their readings, and is given a message that says so.
-- Each of those messages goes at the end of the tool's outbox, unless it would pass the limit above. Then the outbox is marked as overflowed, and takes nothing more. Handing it over gives the connection all of its messages and that mark, empties it, and leaves the watches alone.
-- A tool is let in exactly when the hub has fewer than 64. One that joins, watches, unwatches or leaves doesn't change the memory or any other tool.
+- A tool's messages are queued in order, and each is passed to its connection once. If one would pass the 8 MiB limit, it and all later ones are left out, and the connection is told so. That it then sends `error too_slow` is only tested.
+- A tool is let in exactly when the hub has fewer than 64. One that joins, watches, unwatches or leaves doesn't change the console's memory, or another tool's watches or messages.
 
-Beyond the hub's state:
+These are proved too:
 
-- A connection writes, switches banks or ends a frame only if it was let in as the emulator. It makes requests and takes messages only as the tool that it joined as, and takes none after an overflow. It does none of these once it has given up its place.
-- Parsing a line and changing the hub's state can't panic, apart from the two checks below.
+- A connection writes, switches banks or ends a frame only if it was let in as the emulator. It makes requests and takes messages only as the tool that it joined as, and takes no more once one has been left out. It does none of these once it has given up its place.
+- Parsing a line and changing the hub's state can't panic, unless memory runs out or one of the two checks below fails.
 
 ## What's checked at run time
 
