@@ -34,3 +34,32 @@ All of it ran against the built program, over real sockets.
 README.md or NOTES.md admits each of these, but they could hurt a user.
 - **Should tools share a limit on work?** With 63 tools full of scattered tables, a tool that watched one byte waited 2.5 to 3.4 s for each frame. The game's frames queue up meanwhile, and nothing tells the tool that its values are old.
 - **Should tools share a limit on memory?** A watch that's broken costs little when it's accepted, and much more once a frame mends it. One frame took the hub from 107 MB to 987 MB, so the emulator and other tools pay for it, and not the tool that asked.
+
+## 2027-01-08, at 704af22
+
+A second review of the same code, which looked where the first didn't. No wrong value or panic was found. There are two small bugs. The three above weren't tried again.
+
+### What was tried
+All of it ran against the built program, over real sockets and on the real clock.
+- Rule 13, with 13 loads that name no bank, on this build and on the one before banks (3eea339).
+- A game in fast-forward with up to 60 tools, which made requests and joined meanwhile. Also 1,000 requests in one go, and 34 tools joining at once, on a hub that couldn't keep up with its game.
+- Floods of zeros, bad names, large watches, and writes with no `frame`. A tool that watched one byte waited 0.2 s at most.
+- Tools that read at 8 to 300 KB a second for minutes, and one whose line was cut in two while the hub wrote to it for over 60 s. Dismissed tools that waited 280 s to read, with and without shutting down their sending side. Full outboxes of the smallest frames, with 64-character names.
+- The hub stopped by a signal for 70 s just as a heavy frame began, and starved of its core so that a frame took 23 s. With 64-character names, the heaviest tables that were tried stayed within README.md's time and memory.
+- 400 silent strangers with a limit of 100 or 256 open files, and 30,000 restarts of an emulator and a tool, which left no memory or socket behind.
+
+### Bugs
+
+**1. A tool that reads steadily, at up to twice the speed that NOTES.md asks, is cut off with no error.**
+- Input: after `publish`, a write of 8,192 bytes of `c8` at 0x2000 and `frame 0`, a tool connects with `SO_RCVBUF` set to 4 MiB, which Linux doubles. It sends `watch m u8[8192] 0x2000`, and then reads 1,000 bytes at a time, at 8 KB a second, and after 200 s at full speed. The emulator sends 330 frames at 60 a second, frame N writing 100 + N % 100 at 0x2000, and then pauses.
+- Right answer: all 330 frames, since its outbox never overflows. NOTES.md lets the hub drop only a tool that reads nothing for 60 s, or "under about 6 KB a second". This one never went 0.2 s without reading.
+- What happened: the hub closed the connection after 66 s, in 5 runs of 5. The tool got 263 frames, part of a line and a reset. At 12 KB a second it was dropped after 149 s, in 2 runs of 5. At 20 KB a second it got every frame, and so did a tool with the default buffer at 8 KB a second, which was sent 100.
+
+**2. Collections that name no bank are 14% slower than before banks, when the game writes beside their fields.**
+- Input: after `publish` and `frame 0`, each of 8 tools sends `collect cI array 0x2000 16 1024 u8@2,u8@4` for I from 0 to 7. The emulator sends bursts of 30 frames, each with a new byte at 0x2000, which no field covers. A ninth tool watches a byte that changes after each burst, to time it.
+- Right answer: the speed of 3eea339. Rule 13 and the ticket say that watches that name no bank keep their speed, and 3f35572 mended a loss of 10% in large arrays for that reason.
+- What happened: the median frame took 7.9 to 8.5 ms, against 7.0 to 7.4 ms. The two builds took turns on one core, and this one was 13 or 14% slower in each of 5 runs, and lost at least 92 of each run's 100 turns. Timed in that way, plain watches, chains and a large array kept their speed, and one tool with one collection of 700 rows lost 3 to 5%.
+
+### For the owner to decide
+- **Should a tool that's behind be able to save itself with `unwatch`?** A tool with `watch map u8[4096] 0x2000` stopped reading for 10 s, while the map changed 60 times a second. It sent `unwatch map` at frame 60, when its outbox was nearly empty. When it read again, it got the map up to frame 304 and then `error too_slow`, with no `removed map`, in 3 runs of 3. Sent at frame 10, before its socket had filled, the request worked. A tool that kept reading at half the game's pace was dropped in the same way. README.md and NOTES.md don't say that a request waits while its tool is behind.
+- **Should the 64th tool be able to close and reconnect at once, as an emulator can?** With 63 others connected, it got `error full` in 20 tries of 10,000. Trying again 10 ms later always worked.
