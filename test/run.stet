@@ -1,53 +1,45 @@
 // Runs the built hub over real sockets, with the most that its limits allow.
 import exec
 import net
-import settings
 import tasks
 import server/listener { Connection }
+import ./rig { Client, connect, hear, max_line_size, timeout, u16_hex }
 
 const tool_count = 64
 const watch_count = 1024
-const timeout = 60s
-const max_line_size = 1 << 20
 
 fn main() {
-  program = Env.get("PROGRAM") else panic("PROGRAM isn't set")
-  port = settings.port("PORT") else panic("PORT isn't set")
-  command = exec.any_program(program, ["--port", "{port}"])
-  :started(server) = exec.start(command, exec.Start { output: :pipe, error: :inherit })
-    else panic("the hub didn't start")
-  if Exec.stream(server, :output)?.next() is none { panic("the hub didn't start") }
+  hub = rig.start("4G")
+  second_hub()
+  relay_of_emulators()
+  quick_restarts()
+  eager_emulator()
 
-  second_hub(command)
-  relay_of_emulators(port)
-  quick_restarts(port)
-  eager_emulator(port)
-
-  var game = connect(port, "publish", "ok")
-  burst_of_frames(game.socket, port)
-  for dismissal in Dismissal.all { dismissed_tool(edit game.connection, port, dismissal) }
-  var tools = List.filled_by(tool_count, _ => connect(port, "subscribe", "online"))
+  var game = connect("publish", "ok")
+  burst_of_frames(game.socket)
+  for dismissal in Dismissal.all { dismissed_tool(edit game.connection, dismissal) }
+  var tools = List.filled_by(tool_count, _ => connect("subscribe", "online"))
   longest_lists(edit game.connection, edit tools)
   every_bank(edit game.connection, edit tools)
   fullest_hub(edit game.connection, edit tools)
 
-  if exec.stop(server, :term, 10s) is not :exited(0) { panic("the hub didn't stop cleanly") }
+  rig.stop(hub)
 }
 
-fn second_hub(command: exec.Command) {
-  if exec.run(command, timeout: timeout).code() != 1 {
+fn second_hub() {
+  if exec.run(rig.command(), timeout: timeout).code() != 1 {
     panic("a hub that can't listen didn't fail")
   }
 }
 
 // An emulator that ends its side and waits for the hub's end loses no frame, and the next is let
 // in.
-fn relay_of_emulators(port: net.Port) {
-  var tool = connect(port, "subscribe", "offline")
+fn relay_of_emulators() {
+  var tool = connect("subscribe", "offline")
   tool.connection.send("watch count u8 0x2000\n")
   hear(edit tool.connection, ["broken count"])
   for _ in 0..10 {
-    var game = connect(port, "publish", "ok")
+    var game = connect("publish", "ok")
     for n in 0..20 { game.connection.send("write 0x2000 {n.hex(2)}\nframe {n}\n") }
     game.connection.flush()
     Net.shutdown(game.socket)
@@ -66,13 +58,13 @@ fn relay_of_emulators(port: net.Port) {
 
 // An emulator that closes and reconnects at once is let in, and loses no frame, though the hub is
 // still working through them when it comes back.
-fn quick_restarts(port: net.Port) {
+fn quick_restarts() {
   zeros = " 0".repeat(1023)
-  var tool = connect(port, "subscribe", "offline")
+  var tool = connect("subscribe", "offline")
   tool.connection.send("watch map u8[1024] 0x2000\n")
   hear(edit tool.connection, ["value map 19{zeros}"])
   for _ in 0..10 {
-    var game = connect(port, "publish", "ok")
+    var game = connect("publish", "ok")
     game.socket.add(List.filled_by(60, n => "write 0x2000 {n.hex(2)}\nframe {n}\n").join(""))
   }
 
@@ -87,11 +79,11 @@ fn quick_restarts(port: net.Port) {
 }
 
 // An emulator's `ok` doesn't wait while the hub works through the frames that came with `publish`.
-fn eager_emulator(port: net.Port) {
-  var tool = connect(port, "subscribe", "offline")
+fn eager_emulator() {
+  var tool = connect("subscribe", "offline")
   tool.connection.send("watch map u8[0x4000] 0x2000\n")
   _ = tool.connection.read_line(max_line_size)
-  game = net.connect("127.0.0.1", port)
+  game = net.connect("127.0.0.1", rig.port())
   game.add("publish\n" + List.filled_by(60, n => "write 0x2000 {n.hex(2)}\nframe {n}\n").join(""))
   hear(edit tool.connection, ["online", "frame 0"])
   if Net.peek(game) is not :has_input { panic("a frame came before the emulator's ok") }
@@ -100,9 +92,9 @@ fn eager_emulator(port: net.Port) {
 }
 
 // A tool that keeps reading gets every frame of a fast-forward, while one that doesn't is dropped.
-fn burst_of_frames(game: net.Conn, port: net.Port) {
+fn burst_of_frames(game: net.Conn) {
   frame_count = 5000
-  var reader = connect(port, "subscribe", "online"), stalled = connect(port, "subscribe", "online")
+  var reader = connect("subscribe", "online"), stalled = connect("subscribe", "online")
   reader.connection.send("watch timer u8 0x2000\n")
   hear(edit reader.connection, ["value timer 59"])  // The last emulator's last frame still stands.
   stalled.connection.send("watch ram u8[0x6000] 0x2000\n")
@@ -131,11 +123,11 @@ table Dismissal | frames_played: Int | frames_owed: Int {
 
 // A tool that's behind doesn't know yet that it has been dismissed, so it goes on making requests.
 // It still gets whole frames, all that it's owed, and then the reason. Only real sockets show this.
-fn dismissed_tool(edit game: Connection, port: net.Port, dismissal: Dismissal) {
-  var tool = connect(port, "subscribe", "online")
+fn dismissed_tool(edit game: Connection, dismissal: Dismissal) {
+  var tool = connect("subscribe", "online")
   tool.connection.send("watch ram u8[0x6000] 0x2000\n")
   _ = tool.connection.read_line(max_line_size)
-  play(edit game, port, dismissal.frames_played)
+  play(edit game, dismissal.frames_played)
   match dismissal {
     :too_slow => {}
     :bad_command => tool.connection.send("wacth\n")
@@ -162,8 +154,8 @@ fn dismissed_tool(edit game: Connection, port: net.Port, dismissal: Dismissal) {
 }
 
 // Counts up from zero at 0x2000, a frame at a time, and returns once the hub has seen them all.
-fn play(edit game: Connection, port: net.Port, frame_count: Int) {
-  var witness = connect(port, "subscribe", "online")
+fn play(edit game: Connection, frame_count: Int) {
+  var witness = connect("subscribe", "online")
   witness.connection.send("watch count u8 0x2000\n")
   _ = witness.connection.read_line(max_line_size)
   for n in 0..frame_count {
@@ -253,8 +245,6 @@ fn unwatch_all(edit tools: [Client], names: [Text]) {
   }
 }
 
-fn u16_hex(number: Int) -> Text { "{(number % 256).hex(2)}{(number / 256).hex(2)}" }
-
 // Every tool has all the watches and bytes that it may, with the longest names and chains. Each
 // frame rewrites all of the banks, and moves every pointer of every chain.
 fn fullest_hub(edit game: Connection, edit tools: [Client]) {
@@ -289,23 +279,5 @@ fn fullest_hub(edit game: Connection, edit tools: [Client]) {
     }
 
     Console.print("the largest frame took {Clock.monotonic() - started}")
-  }
-}
-
-// The connection only borrows its socket, which closes when it's dropped.
-type Client { socket: net.Conn, connection: Connection }
-
-fn connect(port: net.Port, greeting: Str, reply: Str) -> Client {
-  socket = net.connect("127.0.0.1", port)
-  var connection = listener.wrap_outgoing(socket.id(), timeout)
-  connection.send("{greeting}\n")
-  hear(edit connection, [reply])
-  Client { socket, connection }
-}
-
-fn hear(edit connection: Connection, lines: [Str]) {
-  for expected in lines {
-    line = connection.read_line(max_line_size).utf8_lossy()
-    if line != expected { panic("expected {expected}, but got {line}") }
   }
 }

@@ -1,0 +1,50 @@
+// What the scripts share: starting the built hub, and talking to it over real sockets.
+import exec
+import net
+import settings
+import server/listener { Connection }
+
+pub const timeout = 60s
+pub const max_line_size = 1 << 20
+
+pub fn port() -> net.Port { settings.port("PORT") else panic("PORT isn't set") }
+
+pub fn command() -> exec.Command {
+  exec.any_program(Env.get("PROGRAM") else panic("PROGRAM isn't set"), ["--port", "{port()}"])
+}
+
+// Options for a hub whose memory limit is a size such as "128M".
+pub fn with_memory(limit: Str) -> exec.Start {
+  exec.Start { settings: [exec.any_env("STET_MEMORY", limit)] }
+}
+
+pub fn start(memory_limit: Str) -> exec.Child {
+  options = exec.Start { ..with_memory(memory_limit), output: :pipe, error: :inherit }
+  :started(hub) = exec.start(command(), options) else panic("the hub didn't start")
+  if Exec.stream(hub, :output)?.next() is none { panic("the hub didn't start") }
+  hub
+}
+
+pub fn stop(take hub: exec.Child) {
+  if exec.stop(hub, :term, 10s) is not :exited(0) { panic("the hub didn't stop cleanly") }
+}
+
+// The connection only borrows its socket, which closes when it's dropped.
+pub data Client { socket: net.Conn, connection: Connection }
+
+pub fn connect(greeting: Str, reply: Str) -> Client {
+  socket = net.connect("127.0.0.1", port())
+  var connection = listener.wrap_outgoing(socket.id(), timeout)
+  connection.send("{greeting}\n")
+  hear(edit connection, [reply])
+  Client { socket, connection }
+}
+
+pub fn hear(edit connection: Connection, lines: [Str]) {
+  for expected in lines {
+    line = connection.read_line(max_line_size).utf8_lossy()
+    if line != expected { panic("expected {expected}, but got {line}") }
+  }
+}
+
+pub fn u16_hex(number: Int) -> Text { "{(number % 256).hex(2)}{(number / 256).hex(2)}" }
