@@ -40,6 +40,23 @@ pub fn connect(greeting: Str, reply: Str) -> Client {
   Client { socket, connection }
 }
 
+// Sends a game's first frame, and returns once the hub has seen it. That takes one of its places,
+// which is free again by then.
+pub fn play_first_frame(edit game: Connection, lines: Str) {
+  var witness = connect("subscribe", "online")
+  witness.connection.send("watch x u8 0x7FFF\n")
+  hear(edit witness.connection, ["broken x"])
+  game.send(lines)
+  hear(edit witness.connection, ["frame 0", "value x 0", "end"])
+  leave(witness)
+}
+
+// Returns once the hub has freed the tool's place.
+pub fn leave(take tool: Client) {
+  Net.shutdown(tool.socket)
+  if tool.socket.next() is not none { panic("a tool that was leaving got another line") }
+}
+
 pub fn hear(edit connection: Connection, lines: [Str]) {
   for expected in lines {
     line = connection.read_line(max_line_size).utf8_lossy()
