@@ -1,4 +1,7 @@
+import runtime
+import tasks
 import ./helpers { collect, memory_after, query_of }
+import ./parse
 
 // A watchlist, and everything that the emulator has sent so far.
 type Game { watchlist: Watchlist = Watchlist(), lines: List<Text> }
@@ -90,4 +93,78 @@ test "a watch that names a bank counts for the same bytes" {
   _ = game.watch("most", "u8[65535]", "3:0")
   expect game.watch("two", "u16", "3:0x8000") fails :too_many_bytes
   expect game.watch("one", "u8", "3:0x8000") == :value([0])
+}
+
+type Batch = Int where 1 <= it <= 300
+type Spread = value | array | collection
+type Step = add(Batch, Spread) | remove_oldest(Batch) | remove_newest(Batch) | move | break_chains
+type History = List<Step> where it.size <= 12
+
+// Each watch is behind the pointer at 0x2000, in one of 16 banks.
+fn Spread.topic(self, number: Int) -> Topic {
+  address = "{number % 16}:[0x2000]"
+  match self {
+    :value => :plain(query_of("u8", address))
+    :array => :plain(query_of("u8[40]", "{address}+240"))
+    :collection => :collection(collect("array {address} 512 4 u8@0,u8@256"))
+  }
+}
+
+// One watch stays throughout on each page of work RAM, so that none of them is ever left empty.
+fn after_history(history: History) -> Game {
+  var game = Game { lines: ["write 0x2000 0078"] }, added = 0, moves = 0
+  _ = game.watchlist.add("ram", :collection(collect("array 0x2000 256 96 u8@0")), game.memory())
+  for step in history {
+    memory = game.memory()
+    names = game.watchlist.watches.keys().filter(name => name != "ram").sorted()
+    match step {
+      :add(count, spread) => for _ in 0..min(count, 1023 - names.size) {
+        added += 1
+        _ = game.watchlist.add(added.zero_pad(4), spread.topic(added), memory)
+      }
+      :remove_oldest(count) => for name in names.first_items(count) { game.watchlist.remove(name) }
+      :remove_newest(count) => for name in names.last_items(count) { game.watchlist.remove(name) }
+      :move => {
+        moves += 1
+        _ = game.frame(["write 0x2000 00{(0x70 + moves % 2 * 0x20 - 4 * moves).hex(2)}"])
+      }
+      :break_chains => _ = game.frame(["write 0x2000 0000"])
+    }
+  }
+
+  game
+}
+
+// The memory that `make` leaves in use.
+fn bytes_held(make: concurrent fn() -> Watchlist fails Refusal | parse.BadRequest) -> Int {
+  tasks.isolated(limits: tasks.Limits { memory: 1 << 30 }, () => {
+    before = runtime.read(:memory_left) else panic("there's no limit")
+    watchlist = make()
+    after = runtime.read(:memory_left) else panic("there's no limit")
+    expect not watchlist.watches.is_empty()  // This keeps it alive until now.
+    before - after
+  })
+}
+
+// A map may have room for a few times its entries, so the two needn't be equal.
+fn expect_no_trace_of(history: History) {
+  game = after_history(history)
+  memory = game.memory()
+  without_history = bytes_held(() => {
+    var fresh = Watchlist()
+    for name, watch in game.watchlist.watches { _ = fresh.add(name, watch.topic, memory) }
+    fresh
+  })
+
+  expect bytes_held(() => after_history(history).watchlist) <= 3 * without_history
+}
+
+test "watches take about the memory that they would if they'd just been added" (history: History) {
+  expect_no_trace_of(history)
+}
+
+test "a tool that had all the watches that it may gets its memory back" {
+  additions = List.filled(4, Step.add(300, each(Spread.all)))
+  removals = List.filled(4, each(Step.remove_oldest(255), Step.remove_newest(255)))
+  expect_no_trace_of(additions + [:move, :move] + removals)
 }
