@@ -7,6 +7,7 @@ import ./query { Walk }
 import ./readers { Readers, reaches }
 import ./reading { Reading }
 import ./report { Report }
+import ./spare { Spare }
 import ./topic { Topic, only_one_reading_is_fresh, walk_still_holds }
 
 // These bound the work that one tool can add to a frame.
@@ -21,16 +22,18 @@ pub type Changes = Map<Text, Report>
 // The walk's reading is the last one that was reported.
 pub data Watch { topic: Topic, walk: Walk }
 
-pub type Watchlist { pub readonly watches: Map<Text, Watch>, readers: Readers }
+pub type Watchlist { pub readonly watches: Map<Text, Watch>, readers: Readers, spare: Spare }
   // The index lists a watch under exactly the pages that it depends on.
-  claim every page: Int, name: Text {
-    @readers.has(page, name)
-      == (@watches.get(name) is some(watch) and reaches(watch.walk.spans, page))
+  claim every page: Int, position: Int {
+    @readers.has(page, position)
+      == (0 <= position < @watches.size and reaches(@watches.value_at(position).walk.spans, page))
   }
   claim @watches.size <= max_watches
   claim bytes_watched(SpecMap.of(@watches)) <= max_watched_bytes
 
-pub fn Watchlist.new() -> Watchlist { Watchlist { watches: Map(), readers: Readers() } }
+pub fn Watchlist.new() -> Watchlist {
+  Watchlist { watches: Map(), readers: Readers(), spare: Spare() }
+}
 
 // Returns the new watch's first reading.
 pub fn Watchlist.add(edit self, name: Str, take topic: Topic, memory: Snapshot) -> Reading
@@ -51,7 +54,7 @@ pub fn Watchlist.add(edit self, name: Str, take topic: Topic, memory: Snapshot) 
 
   if @refusal(name, topic) is some(refusal) { fail refusal }
   walk = topic.walk(memory)
-  @readers.add(name, walk.spans)
+  @readers.add(@watches.size, walk.spans)
   @watches[name] = Watch { topic, walk }
   walk.reading
 }
@@ -80,8 +83,18 @@ pub fn Watchlist.remove(edit self, name: Str) fails Refusal {
   claim not @watches.has(name)
   claim @only_watch_differs(old self, name)
 
-  watch = @watches.swap_remove(name) else fail Refusal.no_such_watch
-  @readers.remove(name, watch.walk.spans)
+  position = @watches.position(name) else fail Refusal.no_such_watch
+  @readers.remove(position, @watches.value_at(position).walk.spans)
+
+  // The last watch moves into the gap.
+  last = @watches.size - 1
+  if position != last {
+    @readers.remove(last, @watches.value_at(last).walk.spans)
+    @readers.add(position, @watches.value_at(last).walk.spans)
+  }
+
+  @watches.swap_remove(name)
+  @spare.note_removal(edit @watches)
 }
 
 // Brings every watch from the end of one frame to the end of the next.
@@ -92,34 +105,39 @@ pub fn Watchlist.advance(edit self, diff: Diff) -> Changes {
 
   var changes = Changes()
   suspects = @readers.of_pages(diff.changed_pages)
-  prove every name, watch in @watches { suspects.has(name) or watch.is_current(diff.after) } by {
-    if not suspects.has(name) { unreached_watch_holds(watch, diff) }
+  prove every position in 0..@watches.size {
+    suspects.has(position) or @watches.value_at(position).is_current(diff.after)
+  } by {
+    if not suspects.has(position) { unreached_watch_holds(@watches.value_at(position), diff) }
   }
 
-  for name in suspects {
+  for at, position in suspects {
     invariant @differs_by(old self, changes)
-    invariant every other: Text {
-      if _rest.has(other) {
-        @watches.has(other) and @watches.get(other) == (old @watches).get(other)
+    invariant @has_names_of(old self)
+    invariant every other in 0..@watches.size {
+      if suspects[at..].has(other) {
+        @watches.value_at(other) == (old @watches).value_at(other)
+      } else {
+        @watches.value_at(other).is_current(diff.after)
       }
     }
 
-    invariant every other, watch in @watches { _rest.has(other) or watch.is_current(diff.after) }
-
-    if @rewire(name, diff) is some(report) { changes[name] = report }
+    if @rewire(position, diff) is some(report) { changes[@watches.key_at(position)] = report }
   }
 
   changes
 }
 
 // Walks a watch again if the diff touches it. Returns a report if its reading has changed.
-fn Watchlist.rewire(edit self, name: Str, diff: Diff) -> Report? {
-  proved require @watches.has(name) and @watches[name].is_current(diff.before)
-  claim @watches.has(name) and @watches[name].is_current(diff.after)
-  claim is_change((old @watches).get(name), @watches.get(name), result)
-  claim @only_watch_differs(old self, name)
+fn Watchlist.rewire(edit self, position: Size, diff: Diff) -> Report? {
+  proved require position < @watches.size and @watches.value_at(position).is_current(diff.before)
+  claim @has_names_of(old self) and @watches.value_at(position).is_current(diff.after)
+  claim is_change((old @watches).value_at(position), @watches.value_at(position), result)
+  claim every other in 0..@watches.size {
+    other == position or @watches.value_at(other) == (old @watches).value_at(other)
+  }
 
-  edit watch = @watches[name]
+  edit watch = @watches.value_at(position)
   if not diff.touches(watch.walk.spans) {
     proof walk_still_holds(watch.topic, watch.walk, diff.before, diff.after)
     return none
@@ -127,8 +145,8 @@ fn Watchlist.rewire(edit self, name: Str, diff: Diff) -> Report? {
 
   previous = replace(edit watch.walk, watch.topic.walk(diff.after))
   if watch.walk.spans != previous.spans {
-    @readers.remove(name, previous.spans)
-    @readers.add(name, watch.walk.spans)
+    @readers.remove(position, previous.spans)
+    @readers.add(position, watch.walk.spans)
   }
 
   if watch.walk.reading == previous.reading { return none }
@@ -159,6 +177,12 @@ spec fn value_size(topic: Topic) -> Int {
 pub spec fn Watchlist.only_watch_differs(self, before: Watchlist, name: Str) -> Bool {
   every other: Text {
     other == name or @watches.get(other) == before.watches.get(other)
+  }
+}
+
+spec fn Watchlist.has_names_of(self, before: Watchlist) -> Bool {
+  @watches.size == before.watches.size and every position in 0..@watches.size {
+    @watches.key_at(position) == before.watches.key_at(position)
   }
 }
 
