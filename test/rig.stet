@@ -65,3 +65,14 @@ pub fn hear(edit connection: Connection, lines: [Str]) {
 }
 
 pub fn u16_hex(number: Int) -> Text { "{(number % 256).hex(2)}{(number / 256).hex(2)}" }
+
+// Like `hear`, for text that's too long to take a line at a time and keep up with the hub.
+pub fn hear_whole(edit connection: Connection, expected: Str) {
+  var rest = expected.bytes
+  while not rest.is_empty() {
+    piece = connection.read_some(rest.size)
+    rest = rest.strip_prefix(piece) else {
+      panic("got {piece.first_items(200).utf8_lossy()} for {rest.first_items(200).utf8_lossy()}")
+    }
+  }
+}
