@@ -881,3 +881,66 @@ test "a map that names its bank is sent once, however often the music takes its 
     expect changes_in(600, "bank 0 3\nwrite 0x8001 04\nbank 0 5\n") == "value map 1 4\n"
   })
 }
+
+// A tool's collections of 1,024 rows, whose names have this many characters.
+data Appetite { collection_count: CollectionCount, name_size: NameSize }
+type CollectionCount = Int where 1 <= it <= 6
+type NameSize = Int where 1 <= it <= 64
+type Appetites = List<Appetite> where 1 <= it.size <= 2
+type FrameGap = Int where 0 <= it <= 20  // in milliseconds
+
+fn Appetite.names(self) -> List<Text> {
+  List.filled_by(@collection_count, number => number.zero_pad(@name_size))
+}
+
+// Returns a tool that has these watches, and has read their replies.
+fn Appetite.join(self) -> net.Conn {
+  socket = net.connect("127.0.0.1", scenarios.port)
+  socket.add("subscribe\n")
+  for name in @names() { socket.add("collect {name} array 0x2000 0 1024 u8@0\n") }
+  wait(1s)
+  expect (socket.next() else []) == "online\n" + @names().map(name => "broken {name}\n").join("")
+  socket
+}
+
+// Reads as fast as it can until it has this frame, and returns the frames' numbers and any error.
+fn outline_until(last_frame: Int, socket: net.Conn) -> List<Text> {
+  var tool = listener.wrap_outgoing(socket.id(), 60s), outline = List<Text>()
+  loop {
+    line = tool.read_line(100_000).utf8_lossy()
+    if line.starts_with("frame") or line.starts_with("error") { outline.push(line) }
+    if line.starts_with("error") or (line == "end" and outline.size == last_frame) {
+      return outline
+    }
+  }
+}
+
+fn play_counting_frames(frame_count: Int, gap: Duration, game: net.Conn) {
+  for n in 1..=frame_count {
+    game.add("write 0x2000 {n.hex(2)}\nframe {n}\n")
+    if gap > 0s { _ = tasks.sleep(gap) }
+  }
+}
+
+fn new_game() -> net.Conn {
+  game = net.connect("127.0.0.1", scenarios.port)
+  game.add("publish\n")
+  expect (game.next() else []) == "ok\n"
+  game
+}
+
+test "tools that take everything as soon as it's sent get every frame" (
+  appetites: Appetites,
+  gap: FrameGap,
+) {
+  set_time_limit(120s)
+  with_server(() => {
+    game = new_game()
+    tools = appetites.map(appetite => appetite.join())
+    (outlines, _) = tasks.all(
+      () => tasks.map(tools, tool => outline_until(20, tool)),
+      () => play_counting_frames(20, 1ms * gap, game),
+    )
+    for outline in outlines { expect outline == List.filled_by(20, at => "frame {at + 1}") }
+  })
+}
