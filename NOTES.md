@@ -17,6 +17,8 @@ None.
 11. When I name a bank, I get that bank's bytes and never another's, whatever the windows show.
 12. A bank switch alone never changes what an address with a bank reads.
 13. Watches that name no bank keep their answers and their speed.
+14. The memory that my watches take doesn't grow with their history.
+15. If I take everything as soon as it's sent, I get every frame.
 
 ## Other rules
 - Until the first frame ends there's no valid memory, so a watch that's added then starts out broken, even if it names a bank.

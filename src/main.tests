@@ -19,6 +19,7 @@ fn with_small_server(max_connections: Int, scenario: fn()) {
         _ => {},
         connection => talk.handle_connection(edit connection),
         talk.send_goodbye,
+        background: talk.review_paces,
       )
     }
 
@@ -889,17 +890,14 @@ type NameSize = Int where 1 <= it <= 64
 type Appetites = List<Appetite> where 1 <= it.size <= 2
 type FrameGap = Int where 0 <= it <= 20  // in milliseconds
 
-fn Appetite.names(self) -> List<Text> {
-  List.filled_by(@collection_count, number => number.zero_pad(@name_size))
-}
-
 // Returns a tool that has these watches, and has read their replies.
-fn Appetite.join(self) -> net.Conn {
+fn collector(collection_count: Size, name_size: Size) -> net.Conn {
+  names = List.filled_by(collection_count, number => number.zero_pad(name_size))
   socket = net.connect("127.0.0.1", scenarios.port)
   socket.add("subscribe\n")
-  for name in @names() { socket.add("collect {name} array 0x2000 0 1024 u8@0\n") }
+  for name in names { socket.add("collect {name} array 0x2000 0 1024 u8@0\n") }
   wait(1s)
-  expect (socket.next() else []) == "online\n" + @names().map(name => "broken {name}\n").join("")
+  expect (socket.next() else []) == "online\n" + names.map(name => "broken {name}\n").join("")
   socket
 }
 
@@ -936,11 +934,52 @@ test "tools that take everything as soon as it's sent get every frame" (
   set_time_limit(120s)
   with_server(() => {
     game = new_game()
-    tools = appetites.map(appetite => appetite.join())
+    tools = appetites.map(appetite => collector(appetite.collection_count, appetite.name_size))
     (outlines, _) = tasks.all(
       () => tasks.map(tools, tool => outline_until(20, tool)),
       () => play_counting_frames(20, 1ms * gap, game),
     )
     for outline in outlines { expect outline == List.filled_by(20, at => "frame {at + 1}") }
+  })
+}
+
+// Reads 64 KB after each pause, and returns whether the hub's last words were `error too_slow`.
+fn is_dropped_reading_every(pause: Duration, socket: net.Conn) -> Bool {
+  var heard = List<u8>()
+  while tasks.sleep(pause) is :woke and Net.read(socket, edit heard, 64 << 10) is :ok(_) {}
+  heard.ends_with("\nend\nerror too_slow\n")
+}
+
+// Of frames that are played every 17 ms from now, how late the latest one is.
+fn longest_delay(frame_count: Int, socket: net.Conn) -> Duration {
+  start = Clock.monotonic()
+  var tool = listener.wrap_outgoing(socket.id(), 60s), longest = 0s
+  for n in 1..=frame_count {
+    for line in ["frame {n}", "value x {n}", "end"] { expect tool.read_line(100) == line.bytes }
+    longest = max(longest, Clock.monotonic() - start - 17ms * (n - 1))
+  }
+
+  longest
+}
+
+// It takes the hub 200 ms to be sure that a tool is slow, and only the largest frames fill half of
+// an outbox in that time.
+test "a tool that reads slowly is dropped, and delays the others only while it may yet be fast" {
+  set_time_limit(120s)
+  pause = each(50ms, 300ms)
+  (collection_count, frame_count, limit) = each((1, 160, 5ms), (21, 20, 250ms))
+  with_server(() => {
+    game = new_game()
+    slow = collector(collection_count, 64)
+    prompt = net.connect("127.0.0.1", scenarios.port)
+    prompt.add("subscribe\nwatch x u8 0x2000\n")
+    wait(1s)
+    expect (prompt.next() else []) == "online\nbroken x\n"
+    (is_dropped, delay, _) = tasks.all(
+      () => is_dropped_reading_every(pause, slow),
+      () => longest_delay(frame_count, prompt),
+      () => play_counting_frames(frame_count, 17ms, game),
+    )
+    expect is_dropped and delay < limit
   })
 }

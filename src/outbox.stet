@@ -24,6 +24,12 @@ pub fn Outbox.new() -> Outbox { Outbox {} }
 
 pub fn Outbox.is_empty(self) -> Bool { @messages.is_empty() and not @has_overflowed }
 
+// Whether there are messages waiting, for a tool that can still get all that it's meant to.
+pub fn Outbox.has_backlog(self) -> Bool { not @messages.is_empty() and not @has_overflowed }
+
+// Whether the next frame might be the first that doesn't fit. None counts for half of the limit.
+pub fn Outbox.is_crowded(self) -> Bool { @load > max_load / 2 and not @has_overflowed }
+
 pub fn Outbox.push(edit self, take message: Message) {
   claim @follows(old self, message)
 

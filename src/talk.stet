@@ -4,11 +4,13 @@ import tasks
 import server/listener { Connection }
 import ./hub { Hub, ToolId }
 import ./memory { bank_size }
+import ./pace
 import ./parse
 
 const max_line_size = 2 * bank_size + 64  // enough to write a whole bank, in hexadecimal
 const catch_up_time = 5m                  // for a dismissed tool to read what it has been sent
 const max_publish_wait = 5s               // for the last emulator to make way
+const piece_size = 64 << 10               // the steps in which a tool's progress is noted
 const outboxes_changed = tasks.Notify.new()
 const emulator_left = tasks.Notify.new()
 
@@ -32,6 +34,10 @@ pub shared port SharedHub = Hub {
   answer,
   has_output,
   take_outbox,
+  note_taken,
+  review_paces,
+  has_backlog,
+  is_ready_for_frame,
 }
 
 // However the emulator's connection ends, this is dropped, and that makes way for the next one.
@@ -52,6 +58,9 @@ pub fn handle_connection(edit connection: Connection) {
   claim before SharedHub.apply(_) { SharedHub.detach_emulator never called }
   claim before SharedHub.end_frame(_) { SharedHub.detach_emulator never called }
 
+  // A frame waits until every tool that's keeping up has room for it.
+  claim before SharedHub.end_frame(_) { last SharedHub.is_ready_for_frame returned true }
+
   // A tool makes requests and takes messages only under the id that it was given.
   claim before SharedHub.answer(id, _) { last SharedHub.add_tool returned given and given == id }
   claim before SharedHub.take_outbox(id) { last SharedHub.add_tool returned given and given == id }
@@ -60,6 +69,7 @@ pub fn handle_connection(edit connection: Connection) {
   claim before SharedHub.answer(_, _) { SharedHub.remove_tool never called }
   claim before SharedHub.has_output(_) { SharedHub.remove_tool never called }
   claim before SharedHub.take_outbox(_) { SharedHub.remove_tool never called }
+  claim before SharedHub.note_taken(_, _) { SharedHub.remove_tool never called }
 
   // Taking an outbox clears its mark, so another one would have frames from after the gap.
   claim before SharedHub.take_outbox(_) {
@@ -111,10 +121,14 @@ fn attach_when_free() -> Bool {
 }
 
 fn end_frame(number: Int) {
+  while not SharedHub.is_ready_for_frame() {
+    if tasks.sleep(pace.tick) is not :woke { fail listener.EndReason.draining }
+  }
+
   SharedHub.end_frame(number)
   outboxes_changed.wake_all()
 
-  // Without a turn for the tools, a burst of frames could overflow even a fast reader's outbox.
+  // The tools get a turn even in a burst of frames.
   _ = tasks.yield_now()
 }
 
@@ -136,7 +150,7 @@ fn serve_subscription(edit connection: Connection, id: ToolId) -> Dismissal {
   connection.idle_timeout = forever  // A tool may only listen.
   loop {
     outbox = SharedHub.take_outbox(id)
-    for message in outbox.messages { connection.send(message.lines()) }
+    for message in outbox.messages { send_in_pieces(edit connection, id, message.lines()) }
     if outbox.has_overflowed { return :too_slow }
 
     connection.mark_idle()
@@ -150,6 +164,24 @@ fn serve_subscription(edit connection: Connection, id: ToolId) -> Dismissal {
     }
 
     SharedHub.answer(id, request)
+  }
+}
+
+fn send_in_pieces(edit connection: Connection, id: ToolId, text: Str) {
+  for piece in text.bytes.chunks(piece_size) {
+    connection.send(piece)
+    SharedHub.note_taken(id, piece.size)
+  }
+}
+
+// Runs beside the connections, so that a slow tool is found out before a frame has to wait for it.
+pub fn review_paces() {
+  var last_review = Clock.monotonic()
+  while outboxes_changed.wait_until(forever, () => SharedHub.has_backlog()) {
+    if tasks.sleep(pace.tick) is not :woke { return }
+    now = Clock.monotonic()
+    SharedHub.review_paces(now - last_review)
+    last_review = now
   }
 }
 

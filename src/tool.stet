@@ -5,6 +5,7 @@ import ./diff { Diff }
 import ./memory { Snapshot }
 import ./message { Message }
 import ./outbox { Outbox }
+import ./pace { Pace }
 import ./report { Report }
 import ./topic { Topic }
 import ./watchlist { Changes, Refusal, Watchlist }
@@ -13,9 +14,11 @@ pub type Request = watch(name: Text, topic: Topic) | unwatch(name: Text)
 
 // Only this module can add to the outbox, so `watch` and `end_frame` are the two sources of
 // readings.
-pub type Tool { pub readonly watchlist: Watchlist, pub readonly outbox: Outbox }
+pub type Tool { pub readonly watchlist: Watchlist, pub readonly outbox: Outbox, pub pace: Pace }
 
-pub fn Tool.new() -> Tool { Tool { watchlist: Watchlist(), outbox: Outbox() } }
+pub fn Tool.new() -> Tool {
+  Tool { watchlist: Watchlist(), outbox: Outbox(), pace: Pace() }
+}
 
 pub fn Tool.tell_status(edit self, is_online: Bool) {
   claim @was_only_told(old self, if is_online { :online } else { :offline })

@@ -47,7 +47,9 @@ fn eight_readers_and_one_that_stalls() {
   }
 
   hear(edit stalled.connection, ["error too_slow"])
-  if not (2 <= heard <= 5) { panic("the stalled tool got {heard} frames") }  // An outbox holds 2.
+
+  // An outbox holds 2, and the system may let the two sockets grow to hold 20 more.
+  if not (2 <= heard <= 25) { panic("the stalled tool got {heard} frames") }
   rig.stop(hub)
 }
 
