@@ -32,12 +32,17 @@ pub fn stop(take hub: exec.Child) {
 // The connection only borrows its socket, which closes when it's dropped.
 pub data Client { socket: net.Conn, connection: Connection }
 
-pub fn connect(greeting: Str, reply: Str) -> Client {
+pub fn greet(greeting: Str) -> Client {
   socket = net.connect("127.0.0.1", port())
   var connection = listener.wrap_outgoing(socket.id(), timeout)
   connection.send("{greeting}\n")
-  hear(edit connection, [reply])
   Client { socket, connection }
+}
+
+pub fn connect(greeting: Str, reply: Str) -> Client {
+  var client = greet(greeting)
+  hear(edit client.connection, [reply])
+  client
 }
 
 // Sends a game's first frame, and returns once the hub has seen it. That takes one of its places,
