@@ -1,3 +1,5 @@
+import runtime
+import tasks
 import ./collection { Collection }
 import ./machine { Machine }
 import ./memory { Snapshot }
@@ -24,3 +26,14 @@ pub fn query_of(shape: Str, chain: Str) -> Query {
 
 // The collection that these words describe, after `collect NAME`.
 pub fn collect(text: Str) -> Collection { parse.collection_of(text.words().list()) }
+
+// The memory that's in use for what `make` returns.
+pub fn bytes_held<T: Owned, E: Copy>(make: concurrent fn() -> T fails E) -> Int {
+  tasks.isolated(limits: tasks.Limits { memory: 1 << 30 }, () => {
+    before = runtime.read(:memory_left) else panic("there's no limit")
+    kept = [make()]
+    after = runtime.read(:memory_left) else panic("there's no limit")
+    expect kept.size == 1  // This keeps it alive until now.
+    before - after
+  })
+}

@@ -1,5 +1,7 @@
+import ./diff { Diff }
+import ./helpers { bytes_held, collect, memory_after, query_of }
 import ./reading { Reading }
-import ./watchlist { Changes }
+import ./watchlist { Changes, Watchlist }
 
 test "after a message that doesn't fit, even a small one is left out" {
   large = Message.watching("map", :value(List.filled(0x10000, 0)))
@@ -62,4 +64,48 @@ test "an outbox that isn't crowded has room for the largest frame and the larges
   outbox.push(:frame(1, Changes.of_pairs(List.filled_by(1024, n => ("c{n}", report)))))
   outbox.push(:watching("c", Report.whole(:rows(List.filled(1024, List.filled(62, 0)), :all))))
   expect outbox.is_crowded() and not outbox.has_overflowed
+}
+
+type WatchCount = Int where 1 <= it <= 130
+type Few = Int where 1 <= it <= 12
+
+// Each watch is a value, or else a collection with this many rows and perhaps a count.
+data Watching { watch_count: WatchCount, numbers: Few, rows: Few?, is_counted: Bool }
+
+// Queues frames that change every watch, until a sixteenth of the outbox is used.
+fn Watching.outbox(self) -> Outbox {
+  (low, high) = (memory_after(["write 0x2000 01"]), memory_after(["write 0x2000 02"]))
+  diffs = [Diff(low, high), Diff(high, low)]
+  count = if @is_counted { "u8 0x2000" } else { "" }
+  var watchlist = Watchlist(), outbox = Outbox()
+  for number in 0..@watch_count {
+    _ = watchlist.add(
+      number.zero_pad(64),
+      match @rows {
+        some(rows) => :collection(collect("array 0x2000 0 {rows} u8[{@numbers}]@0 {count}"))
+        none => :plain(query_of("u8[{@numbers}]", "0x2000"))
+      },
+      low,
+    )
+  }
+
+  while outbox.load < max_load / 16 {
+    outbox.push(:frame(1, watchlist.advance(diffs[outbox.messages.size % 2])))
+  }
+
+  outbox
+}
+
+// The number of places in a hub rests on this.
+fn expect_memory_near_load(watching: Watching) {
+  expect bytes_held(() => watching.outbox()) * 10 <= watching.outbox().load * 19
+}
+
+test "an outbox holds at most 1.9 times the memory that it counts" (watching: Watching) {
+  expect_memory_near_load(watching)
+}
+
+test "that holds for the frames with the most to hold for each line" {
+  watch_count = each(1, 9, 17, 129)
+  expect_memory_near_load(Watching { watch_count, numbers: 1, rows: 1, is_counted: false })
 }

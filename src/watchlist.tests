@@ -1,7 +1,4 @@
-import runtime
-import tasks
-import ./helpers { collect, memory_after, query_of }
-import ./parse
+import ./helpers { bytes_held, collect, memory_after, query_of }
 
 // A watchlist, and everything that the emulator has sent so far.
 type Game { watchlist: Watchlist = Watchlist(), lines: List<Text> }
@@ -133,17 +130,6 @@ fn after_history(history: History) -> Game {
   }
 
   game
-}
-
-// The memory that `make` leaves in use.
-fn bytes_held(make: concurrent fn() -> Watchlist fails Refusal | parse.BadRequest) -> Int {
-  tasks.isolated(limits: tasks.Limits { memory: 1 << 30 }, () => {
-    before = runtime.read(:memory_left) else panic("there's no limit")
-    watchlist = make()
-    after = runtime.read(:memory_left) else panic("there's no limit")
-    expect not watchlist.watches.is_empty()  // This keeps it alive until now.
-    before - after
-  })
 }
 
 // A map may have room for a few times its entries, so the two needn't be equal.

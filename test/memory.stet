@@ -1,6 +1,6 @@
 // Checks that the built hub lets in only the tools that it has the memory for.
 import exec
-import ./rig { Client, connect, hear, hear_whole, timeout }
+import ./rig { Client, connect, hear, take_every_place, timeout }
 
 fn main() {
   small_hub()
@@ -50,22 +50,6 @@ fn too_small_hub(limit: Str) {
   }
 
   if not outcome.error.contains("at least 120 MiB") { panic("a hub with {limit} didn't say why") }
-}
-
-// Connects 65 tools, and returns those that are let in.
-fn take_every_place() -> List<Client> {
-  var tools = List<Client>()
-  for _ in 0..65 {
-    var tool = rig.greet("subscribe")
-    reply = tool.connection.read_line(rig.max_line_size).utf8_lossy()
-    if reply == "online" {
-      tools.push(tool)
-    } else if reply != "error full" {
-      panic("a new tool got {reply}")
-    }
-  }
-
-  tools
 }
 
 fn expect_places(tools: [Client], places: Int) {

@@ -32,7 +32,7 @@ pub fn stop(take hub: exec.Child) {
 // The connection only borrows its socket, which closes when it's dropped.
 pub data Client { socket: net.Conn, connection: Connection }
 
-pub fn greet(greeting: Str) -> Client {
+fn greet(greeting: Str) -> Client {
   socket = net.connect("127.0.0.1", port())
   var connection = listener.wrap_outgoing(socket.id(), timeout)
   connection.send("{greeting}\n")
@@ -43,6 +43,22 @@ pub fn connect(greeting: Str, reply: Str) -> Client {
   var client = greet(greeting)
   hear(edit client.connection, [reply])
   client
+}
+
+// Connects 65 tools, and returns those that are let in.
+pub fn take_every_place() -> List<Client> {
+  var tools = List<Client>()
+  for _ in 0..65 {
+    var tool = greet("subscribe")
+    reply = tool.connection.read_line(max_line_size).utf8_lossy()
+    if reply == "online" {
+      tools.push(tool)
+    } else if reply != "error full" {
+      panic("a new tool got {reply}")
+    }
+  }
+
+  tools
 }
 
 // Sends a game's first frame, and returns once the hub has seen it. That takes one of its places,
