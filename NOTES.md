@@ -8,7 +8,7 @@ None.
 2. Every value that I'm sent is what a fresh walk of my pointer chain would find, however the game has moved its objects or switched its banks.
 3. I never miss a change without being told, and I'm not sent a value that hasn't changed.
 4. When my chain leaves valid memory I'm told once that it's broken, and then nothing until it recovers.
-5. Another tool can't touch my watches, and one that stalls holds up neither me nor the game. This assumes that the hub has the memory that README.md gives.
+5. Another tool can't touch my watches, and one that stalls holds up neither me nor the game.
 6. Nothing that a game or a tool sends can crash the hub.
 7. However long my game is paused, and wherever in a line, my tools get just what they'd have got without the pause.
 8. Only one emulator writes to the console at a time, and a new one never costs my tools a frame that the old one finished.
@@ -19,6 +19,7 @@ None.
 13. Watches that name no bank keep their answers and their speed.
 14. The memory that my watches take doesn't grow with their history.
 15. If I take everything as soon as it's sent, I get every frame.
+16. Once I'm let in, nothing that the game or another tool sends can run the hub out of memory.
 
 ## Other rules
 - Until the first frame ends there's no valid memory, so a watch that's added then starts out broken, even if it names a bank.
@@ -41,6 +42,5 @@ None.
 - While it waits for a tool, a collection's `broken NAME` counts as a plain watch's does: 128 bytes in a frame, and nothing beyond the message's 128 in a reply.
 - A client is dropped after 60 s of silence before the end of its first line, and so is a tool partway through any line. Between lines, a tool may be silent for ever.
 - A tool that reads nothing for 60 s while the hub is waiting to write to it is disconnected, with no last message and perhaps partway through a line. So may one that reads under about 6 KB a second, since the system reports progress in large steps.
-- Each tool has its own limit on memory, and tools share none.
 - A tool that shuts down its sending side gets its replies and is then disconnected.
 - After `error too_slow`, `bad_command` or `too_long`, a tool's place is free and the hub sends nothing more. The tool has 5 minutes to read that far, and whatever it sends meanwhile is ignored. It may have less if the hub runs out of connections. The 5 minutes begin once the error has fitted in its socket, and until then the 60 s for a tool that reads nothing still apply.

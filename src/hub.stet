@@ -1,6 +1,7 @@
 // The state that all connections share. It's edited in place, where a panic would end the process.
 must only panic explicitly
 
+import ./capacity { Places }
 import ./diff { Diff }
 import ./machine { Event, Machine }
 import ./memory { Bank, Snapshot, View }
@@ -10,11 +11,10 @@ import ./reading { Reading }
 import ./tool { Request, Tool }
 import ./topic { Topic, other_views_make_no_difference }
 
-const max_tools = 64
-
 pub type ToolId = Size
 
 pub type Hub {
+  places: Places,  // how many tools it may have
   has_emulator: Bool = false,
   machine: Machine,  // This may be partway through a frame, so tools must never be shown it.
   memory: Snapshot,  // as it stood at the end of the last frame
@@ -23,14 +23,17 @@ pub type Hub {
 }
   // Every watch of every tool holds what a fresh walk of the last finished frame would find.
   claim every _, tool in @tools { tool.watchlist.is_current(@memory) }
+  // There are never more tools than places.
+  claim @tools.size <= @places
   // A new tool never takes another's place.
   claim every id, _ in @tools { id < @next_id }
+  claim every method { @places == old @places }
 
-pub fn Hub.new() -> Hub {
-  claim not result.has_emulator and result.tools.is_empty()
+pub fn Hub.new(places: Places) -> Hub {
+  claim not result.has_emulator and result.tools.is_empty() and result.places == places
   claim every view: View, address: Int { result.memory.get(view, address) is none }
 
-  Hub { machine: Machine(), memory: Snapshot.blank() }
+  Hub { places, machine: Machine(), memory: Snapshot.blank() }
 }
 
 // Returns false if another emulator is already publishing. A new one starts from power-on, which
@@ -91,7 +94,7 @@ pub fn Hub.end_frame(edit self, number: Int) {
 
 // Returns none if there's no room for another tool.
 pub fn Hub.add_tool(edit self) -> ToolId? {
-  claim (result is not none) == (old @tools.size < 64)
+  claim (result is not none) == (old @tools.size < @places)
   claim if result is some(id) {
     not (old @tools).has(id)
       and @only_tool_differs(old self, id)
@@ -100,7 +103,7 @@ pub fn Hub.add_tool(edit self) -> ToolId? {
     identical(self, old self)
   }
 
-  if @tools.size >= max_tools { return none }
+  if @tools.size >= @places { return none }
   var tool = Tool()
   tool.tell_status(@has_emulator)
   id = @next_id

@@ -249,7 +249,7 @@ type Trial {
   rng: random.Rng,
   has_collections: Bool,
   names_banks: Bool,
-  hub: Hub = Hub(),
+  hub: Hub = Hub(64),
   model: Model = Model {},
   reported: Set<Rarity> = Set(),
   reported_sorts: Set<Text> = Set(),

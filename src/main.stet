@@ -4,8 +4,10 @@
 // README.md gives the protocol.
 import cli
 import net
+import runtime
 import tasks
 import server/listener
+import ./capacity
 import ./hub { Hub }
 import ./talk { SharedHub }
 
@@ -16,11 +18,18 @@ data Options is cli.Cli {
 // The exit code is 2 for a bad option, and 1 for any other failure.
 fn main() {
   Options { port } = cli.read<Options>("watch-hub")
-  with SharedHub = Hub() {
+  memory_limit = runtime.read(:memory_limit) else Int.max_value()
+  places = capacity.places(memory_limit) else {
+    (needed, given) = (capacity.least_memory >> 20, memory_limit >> 20)
+    Log.line("watch-hub needs at least {needed} MiB of memory for one tool, and has {given} MiB")
+    tasks.quit(1)
+  }
+
+  with SharedHub = Hub(places) {
     has_listened = listener.serve(
       "127.0.0.1",  // There's no sign-in, so other machines are kept out.
       port,
-      talk.options,
+      listener.Options { ..talk.options, max_connections: capacity.max_connections(memory_limit) },
       number => Console.line("listening on 127.0.0.1:{number}"),
       connection => talk.handle_connection(edit connection),
       talk.send_goodbye,

@@ -11,7 +11,7 @@ fn with_server(scenario: fn()) { scenarios.run(main, settings: ["--port", "8090"
 // Like `with_server`, for a hub on a machine that only has room for this many connections.
 fn with_small_server(max_connections: Int, scenario: fn()) {
   scenarios.run(() => {
-    with SharedHub = Hub() {
+    with SharedHub = Hub(64) {
       _ = listener.serve(
         "127.0.0.1",
         scenarios.port,

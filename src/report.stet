@@ -39,6 +39,7 @@ fn changed_rows(known: Reading, rows: [Row]) -> List<RowLine> {
     if not is_known { lines.push(RowLine { number, row }) }
   }
 
+  lines.shrink_to_fit()  // An outbox doesn't count spare room.
   lines
 }
 

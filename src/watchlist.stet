@@ -125,6 +125,7 @@ pub fn Watchlist.advance(edit self, diff: Diff) -> Changes {
     if @rewire(position, diff) is some(report) { changes[@watches.key_at(position)] = report }
   }
 
+  changes.shrink_to_fit()  // An outbox doesn't count spare room.
   changes
 }
 
