@@ -25,15 +25,36 @@ def byte_at(address):
     return lambda frame: f"write {address} {frame % 256:02x}"
 
 
-# Each tool's watches, and what the game writes in each frame.
+def pointer_at(address):
+    return lambda frame: f"write {address} 00{0x30 + frame % 16 * 3:02x}"
+
+
+def watches(count, words):
+    return [f"watch w{number} {words}+{4 * number}" for number in range(count)]
+
+
+RECORDS = collections(8, "array 0x2000 16 1024 u8@2,u8@4")
+
+# Each tool's watches, and what the game writes in each frame. Every kind of watch is both walked
+# again and passed over.
 LOADS = {
-    "a write at the start of collections": (
-        collections(8, "array 0x2000 16 1024 u8@2,u8@4"), byte_at(0x2000)),
+    "no watches": ([], byte_at(0x2000)),
+    "a write at the start of collections": (RECORDS, byte_at(0x2000)),
+    "a write between their fields": (RECORDS, byte_at(0x2003)),
+    "a write to one of their fields": (RECORDS, byte_at(0x2002)),
+    "rows of one field": (collections(8, "array 0x2000 16 1024 u16@2"), byte_at(0x2002)),
+    "rows of arrays": (collections(2, "array 0x2000 32 512 u8[30]@2"), byte_at(0x2002)),
+    "tables that move": (collections(2, "table 0x2000 0 1024 u8@2,u16@4"), pointer_at(0x2000)),
+    "lists that move": (collections(500, "list 0x2000 0 8 u8@2,u16@4"), pointer_at(0x2000)),
+    "chains that move": (watches(500, "u16 [0x2000]"), pointer_at(0x2000)),
+    "a write beside chains": (watches(500, "u16 [0x2000]"), byte_at(0x2002)),
+    "a write beside a large array": (["watch w u8[20000] 0x2002"], byte_at(0x2000)),
+    "a write to a large array": (["watch w u32:0[5000] 0x2000"], byte_at(0x2001)),
 }
 
 
 class Hub:
-    def __init__(self, program, watches):
+    def __init__(self, program, requests):
         with socket.create_server(("127.0.0.1", 0)) as free:
             self.port = free.getsockname()[1]
         self.process = subprocess.Popen(
@@ -44,7 +65,7 @@ class Hub:
         self.witness = self.connect(["subscribe", "watch turn u8 0x7FFF"], "broken turn")
         self.play([], 0)
         self.tools = [
-            self.connect(["subscribe", *watches, "unwatch x"], "error no_such_watch x")
+            self.connect(["subscribe", *requests, "unwatch x"], "error no_such_watch x")
             for _ in range(TOOLS)
         ]
 
@@ -80,11 +101,11 @@ def build(folder):
     return os.path.join(folder, "tmp", "main")
 
 
-def time_ratio(before, now, watches, write):
+def time_ratio(before, now, requests, write):
     hubs, ratios = [], []
     try:
         for program in (before, now):
-            hubs.append(Hub(program, watches))
+            hubs.append(Hub(program, requests))
         for turn in range(1, TURNS + 1):
             writes = [write(turn * FRAMES_PER_TURN + frame) for frame in range(FRAMES_PER_TURN)]
             old_time, new_time = (hub.play(writes, turn) for hub in hubs)
