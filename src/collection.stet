@@ -153,14 +153,16 @@ fn Collection.read_object(self, memory: Snapshot, object: Address, edit spans: L
 
     start = try Address.of(object + field.offset)
     spans.push(Span { view: @chain.view, start, size: field.shape.byte_count() })
-    items = field.shape.read(memory, @chain.view, start)
+    spec known = numbers.size
+    is_valid = field.shape.read_into(edit numbers, memory, @chain.view, start)
+    spec items: [Int]? = if is_valid { numbers[known..] } else { none }
     prove every other: Snapshot {
       if memory.agrees_on(other, spans) { items == field.shape.items_at(other, @chain.view, start) }
     } by {
       items_still_hold(field.shape, @chain.view, start, items, memory, other)
     }
 
-    numbers.append(try items)
+    if not is_valid { return none }
   }
 
   numbers

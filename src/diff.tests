@@ -31,3 +31,15 @@ test "a write to a bank changes one page of that bank, which is the same through
     for view in [none, 62] { expect not diff.touches([Span { view, start, size: 1 }]) }
   }
 }
+
+test "a span is touched only by a change inside it, even at the ends of memory" {
+  game = ["bank 3 0"]
+  diff = Diff(memory_after(game), memory_after(game + ["write 0x2000 01", "write 0xFFFE 01"]))
+  for (start, size) in [(-1, 0x2002), (0x2001, 0xDFFE), (0xFFFE, 9)] {
+    expect diff.touches([Span { view: none, start, size }])
+  }
+
+  for (start, size) in [(-9, 2), (-1, 0x2001), (0x2001, 0xDFFD), (0xFFFF, 9), (0x10000, 1)] {
+    expect not diff.touches([Span { view: none, start, size }])
+  }
+}

@@ -25,15 +25,42 @@ pub fn Shape.is_one_unsigned_number(self) -> Bool { @count == 1 and not @is_sign
 pub fn Shape.read(self, memory: Snapshot, view: View, start: Target) -> List<Int>? {
   claim @describes(memory, view, start, result)
 
-  // The loop has a copy for the game's own view, so that it doesn't ask about a bank at every byte.
-  if view is none { @items(memory, none, start) } else { @items(memory, view, start) }
+  var items = List<Int>()
+  items.reserve(@count)
+  if @read_into(edit items, memory, view, start) { items } else { none }
 }
 
-inline fn Shape.items(self, memory: Snapshot, view: View, start: Target) -> List<Int>? {
-  var items = List<Int>()
-  for index in 0..@count { items.push(try @item(memory, view, start, index)) }
+// Like `read`, but adds the items to a list, so that a row needn't make one for each of its fields.
+pub fn Shape.read_into(
+  self,
+  edit numbers: List<Int>,
+  memory: Snapshot,
+  view: View,
+  start: Target,
+) -> Bool {
+  claim numbers.starts_with(old numbers)
+  claim @describes(memory, view, start, if result { numbers[old numbers.size..] } else { none })
 
-  items
+  // The loop has a copy for the game's own view, so that it doesn't ask about a bank at every byte.
+  if view is none {
+    @push_items(edit numbers, memory, none, start)
+  } else {
+    @push_items(edit numbers, memory, view, start)
+  }
+}
+
+inline fn Shape.push_items(
+  self,
+  edit numbers: List<Int>,
+  memory: Snapshot,
+  view: View,
+  start: Target,
+) -> Bool {
+  for index in 0..@count {
+    numbers.push(@item(memory, view, start, index) else return false)
+  }
+
+  true
 }
 
 fn Shape.item(self, memory: Snapshot, view: View, start: Target, index: ItemIndex) -> Int? {
@@ -51,13 +78,7 @@ fn Shape.field(self, word: u32) -> Int {
 }
 
 // What follows checks `item`, `field` and `Snapshot.word`, so it mustn't call them.
-pub spec fn Shape.describes(
-  self,
-  memory: Snapshot,
-  view: View,
-  start: Int,
-  found: List<Int>?,
-) -> Bool {
+pub spec fn Shape.describes(self, memory: Snapshot, view: View, start: Int, found: [Int]?) -> Bool {
   items = found else return any index in 0..@count { @item_at(memory, view, start, index) is none }
   items.size == @count
     and every index in 0..@count { @item_at(memory, view, start, index) == items[index] }
@@ -84,7 +105,7 @@ pub proof fn items_still_hold(
   shape: Shape,
   view: View,
   start: Target,
-  items: List<Int>?,
+  items: [Int]?,
   before: Snapshot,
   after: Snapshot,
 ) {
