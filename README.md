@@ -57,6 +57,8 @@ Addresses and pointers have 16 bits, and numbers are little-endian.
 
 Clients send lines of text over TCP. A number is decimal, or hexadecimal after `0x`. A line that isn't a command gets `error bad_command`, and one over 16,448 bytes gets `error too_long`. Both close the connection.
 
+A connection that begins as a web page's could is closed with no reply instead. That's one whose first line has the form of an HTTP request, such as `GET / HTTP/1.1` or `POST /x HTTP/1.0`: a method of any name, a target, and `HTTP/` with a version, with one space between each. It's also one that begins with a TLS handshake or a STUN message. `GET`, `GET /` and `hello` get `error bad_command`, and so does an HTTP request on any later line.
+
 ### The emulator
 
 | Line | Meaning |

@@ -60,6 +60,29 @@ test "a client has to begin by saying what it is" {
   })
 }
 
+test "a first line that a web page could have sent is closed with no reply" {
+  ending = each("\n", "\r\n")
+  with_server(() => {
+    for line in ["GET / HTTP/1.1", "POST /x HTTP/1.0", "subscribe * HTTP/2"] {
+      expect send_last(line, line + ending) == ""
+    }
+
+    for line in ["GET", "hello", "GET /", "GET / http/1.1", "GET / HTTP/1.1 x"] {
+      expect send_last(line, line + ending) == "error bad_command\n"
+    }
+
+    expect send_last("tool", "subscribe\nGET / HTTP/1.1{ending}") == "offline\nerror bad_command\n"
+  })
+}
+
+test "so is the start of a TLS or a STUN message" {
+  tls: List<u8> = [0x16, 3, 1, 2, 0, 1, 0, 1, 0xFC, 3, 3]
+  stun = concat([[0, 1, 0, 0, 0x21, 0x12, 0xA4, 0x42], "a".repeat(12)])
+  with_server(() => {
+    expect send_last("tls", tls) == "" and send_last("stun", stun) == ""
+  })
+}
+
 test "a second emulator is refused until the first has left" {
   with_server(() => {
     expect send("first", "publish\n") == "ok\n"
