@@ -11,6 +11,9 @@ fn main() {
   for limit in ["128M", "256M", "1G"] {
     for is_half_stalled in [false, true] { play(limit, is_half_stalled) }
   }
+
+  // Here each tool has to wait a long time for its turn, which mustn't count against it.
+  play("3900M", false)
 }
 
 fn play(limit: Str, is_half_stalled: Bool) {
