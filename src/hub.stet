@@ -142,23 +142,19 @@ pub fn Hub.take_outbox(edit self, id: ToolId) -> Outbox {
   tool_in(edit @tools, id).take_outbox()
 }
 
-pub fn Hub.note_taken(edit self, id: ToolId, bytes: Size) {
-  claim @only_paces_differ(old self)
+pub fn Hub.has_backlog(self, id: ToolId) -> Bool { tool_in(@tools, id).outbox.has_backlog() }
 
-  tool_in(edit @tools, id).pace.note_taken(bytes)
+pub fn Hub.note_pace(edit self, id: ToolId, is_keeping_up: Bool) {
+  claim identical(@tools[id].watchlist, (old @tools)[id].watchlist)
+  claim identical(@tools[id].outbox, (old @tools)[id].outbox)
+  claim @only_tool_differs(old self, id)
+
+  tool_in(edit @tools, id).is_keeping_up = is_keeping_up
 }
-
-pub fn Hub.review_paces(edit self, elapsed: Duration) {
-  claim @only_paces_differ(old self)
-
-  for _, edit tool in @tools { tool.pace.review(elapsed, tool.outbox.has_backlog()) }
-}
-
-pub fn Hub.has_backlog(self) -> Bool { @tools.any((_, tool) => tool.outbox.has_backlog()) }
 
 // False while a frame could overflow the outbox of a tool that's keeping up.
 pub fn Hub.is_ready_for_frame(self) -> Bool {
-  not @tools.any((_, tool) => tool.outbox.is_crowded() and tool.pace.is_keeping_up())
+  not @tools.any((_, tool) => tool.outbox.is_crowded() and tool.is_keeping_up)
 }
 
 fn tool_in(tools: Map<ToolId, Tool>, id: ToolId) -> edit Tool {
@@ -171,16 +167,6 @@ spec fn Hub.only_tool_differs(self, before: Hub, id: ToolId) -> Bool {
     and @has_emulator == before.has_emulator
     and every other: ToolId {
       other == id or identical(@tools.get(other), before.tools.get(other))
-    }
-}
-
-spec fn Hub.only_paces_differ(self, before: Hub) -> Bool {
-  identical(self, Hub { ..before, tools: @tools })
-    and @tools.size == before.tools.size
-    and every id, was in before.tools {
-      @tools.get(id) is some(tool)
-        and identical(tool.watchlist, was.watchlist)
-        and identical(tool.outbox, was.outbox)
     }
 }
 

@@ -33,7 +33,6 @@ fn main() {
       number => Console.line("listening on 127.0.0.1:{number}"),
       connection => talk.handle_connection(edit connection),
       talk.send_goodbye,
-      background: talk.review_paces,
     )
     if not has_listened { tasks.quit(1) }
   }

@@ -19,7 +19,6 @@ fn with_small_server(max_connections: Int, scenario: fn()) {
         _ => {},
         connection => talk.handle_connection(edit connection),
         talk.send_goodbye,
-        background: talk.review_paces,
       )
     }
 

@@ -4,13 +4,13 @@ import tasks
 import server/listener { Connection }
 import ./hub { Hub, ToolId }
 import ./memory { bank_size }
-import ./pace
+import ./pace { Pace, tick }
 import ./parse
 
 const max_line_size = 2 * bank_size + 64  // enough to write a whole bank, in hexadecimal
 const catch_up_time = 5m                  // for a dismissed tool to read what it has been sent
 const max_publish_wait = 5s               // for the last emulator to make way
-const piece_size = 64 << 10               // the steps in which a tool's progress is noted
+const piece_size = 64 << 10               // the steps in which a tool's progress can be seen
 const outboxes_changed = tasks.Notify.new()
 const emulator_left = tasks.Notify.new()
 
@@ -34,9 +34,8 @@ pub shared port SharedHub = Hub {
   answer,
   has_output,
   take_outbox,
-  note_taken,
-  review_paces,
   has_backlog,
+  note_pace,
   is_ready_for_frame,
 }
 
@@ -69,7 +68,8 @@ pub fn handle_connection(edit connection: Connection) {
   claim before SharedHub.answer(_, _) { SharedHub.remove_tool never called }
   claim before SharedHub.has_output(_) { SharedHub.remove_tool never called }
   claim before SharedHub.take_outbox(_) { SharedHub.remove_tool never called }
-  claim before SharedHub.note_taken(_, _) { SharedHub.remove_tool never called }
+  claim before SharedHub.has_backlog(_) { SharedHub.remove_tool never called }
+  claim before SharedHub.note_pace(_, _) { SharedHub.remove_tool never called }
 
   // Taking an outbox clears its mark, so another one would have frames from after the gap.
   claim before SharedHub.take_outbox(_) {
@@ -122,7 +122,7 @@ fn attach_when_free() -> Bool {
 
 fn end_frame(number: Int) {
   while not SharedHub.is_ready_for_frame() {
-    if tasks.sleep(pace.tick) is not :woke { fail listener.EndReason.draining }
+    if tasks.sleep(tick) is not :woke { fail listener.EndReason.draining }
   }
 
   SharedHub.end_frame(number)
@@ -147,10 +147,18 @@ fn serve_tool(edit connection: Connection) {
 // Returns when the tool has to go.
 fn serve_subscription(edit connection: Connection, id: ToolId) -> Dismissal {
   _subscription = Subscription { id }
+  socket = connection.socket
+  tasks.cancel_when(() => exchange_lines(edit connection, id), () => review_pace(socket, id))
+}
+
+fn exchange_lines(edit connection: Connection, id: ToolId) -> Dismissal {
   connection.idle_timeout = forever  // A tool may only listen.
   loop {
     outbox = SharedHub.take_outbox(id)
-    for message in outbox.messages { send_in_pieces(edit connection, id, message.lines()) }
+    for message in outbox.messages {
+      for piece in message.lines().bytes.chunks(piece_size) { connection.send(piece) }
+    }
+
     if outbox.has_overflowed { return :too_slow }
 
     connection.mark_idle()
@@ -167,21 +175,30 @@ fn serve_subscription(edit connection: Connection, id: ToolId) -> Dismissal {
   }
 }
 
-fn send_in_pieces(edit connection: Connection, id: ToolId, text: Str) {
-  for piece in text.bytes.chunks(piece_size) {
-    connection.send(piece)
-    SharedHub.note_taken(id, piece.size)
-  }
-}
-
-// Runs beside the connections, so that a slow tool is found out before a frame has to wait for it.
-pub fn review_paces() {
-  var last_review = Clock.monotonic()
-  while outboxes_changed.wait_until(forever, () => SharedHub.has_backlog()) {
-    if tasks.sleep(pace.tick) is not :woke { return }
-    now = Clock.monotonic()
-    SharedHub.review_paces(now - last_review)
+// Runs beside a tool's connection, so that a slow one is found out before a frame waits for it.
+fn review_pace(socket: net.ConnId, id: ToolId) {
+  var pace = Pace(), last_review = Clock.monotonic(), last_written = 0
+  while outboxes_changed.wait_until(
+    forever,
+    () => SharedHub.has_backlog(id) or not pace.is_keeping_up(),
+  ) {
+    if tasks.sleep(tick) is not :woke { return }
+    (now, written) = (Clock.monotonic(), Net.bytes_written(socket))
+    pace.review(
+      now - last_review,
+      if not SharedHub.has_backlog(id) {
+        :up_to_date
+      } else if written > last_written {
+        :took(written - last_written)
+      } else if Net.unacked_bytes(socket) > 0 {
+        :took_nothing
+      } else {
+        :was_sent_nothing
+      },
+    )
+    SharedHub.note_pace(id, pace.is_keeping_up())
     last_review = now
+    last_written = written
   }
 }
 

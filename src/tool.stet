@@ -5,7 +5,6 @@ import ./diff { Diff }
 import ./memory { Snapshot }
 import ./message { Message }
 import ./outbox { Outbox }
-import ./pace { Pace }
 import ./report { Report }
 import ./topic { Topic }
 import ./watchlist { Changes, Refusal, Watchlist }
@@ -14,10 +13,14 @@ pub type Request = watch(name: Text, topic: Topic) | unwatch(name: Text)
 
 // Only this module can add to the outbox, so `watch` and `end_frame` are the two sources of
 // readings.
-pub type Tool { pub readonly watchlist: Watchlist, pub readonly outbox: Outbox, pub pace: Pace }
+pub type Tool {
+  pub readonly watchlist: Watchlist,
+  pub readonly outbox: Outbox,
+  pub is_keeping_up: Bool,
+}
 
 pub fn Tool.new() -> Tool {
-  Tool { watchlist: Watchlist(), outbox: Outbox(), pace: Pace() }
+  Tool { watchlist: Watchlist(), outbox: Outbox(), is_keeping_up: true }
 }
 
 pub fn Tool.tell_status(edit self, is_online: Bool) {
