@@ -20,11 +20,11 @@ pub fn page_behind(view: View, page: Int) -> Int {
   first_bank_page + bank * pages_per_bank + page % pages_per_bank
 }
 
-// For each address in the game's own view, the first from there on that has changed. A frame may
-// ask about every span of every watch, and this answers for one of any size in a single step.
-type NextChanges = List<u32> where it.size == address_count
+// For each address in the game's own view, where in its page the next change may be. A frame may
+// ask about every span of every watch, and this clears most of them in a single step.
+type NextChanges = List<u8> where it.size == address_count
 
-const no_change: u32 = u32.max_value()
+const end_of_page: u8 = 255
 
 // Comparing whole snapshots is cheap at this size. Unlike a list of writes, it needs no special
 // case for a bank switch, a bank that's in two windows, or a write that was undone within the
@@ -35,26 +35,22 @@ pub type Diff {
   pub readonly changed_pages: Set<Int>,
   next_changes: NextChanges,
 }
-  claim skips_no_change(@next_changes, @before, @after, 0)
+  claim skips_no_change(@next_changes, @before, @after)
   claim every view: View, address: Int {
     @before.get(view, address) == @after.get(view, address)
       or @changed_pages.has(page_behind(view, page_of(address)))
   }
 
 pub fn Diff.new(take before: Snapshot, take after: Snapshot) -> Diff {
-  next = next_changes(before, after)
-  var changed_pages = List<Int>()
-  for page in 0..page_count {
-    if next[page * page_size] < (page + 1) * page_size { changed_pages.push(page) }
-  }
-
+  var changed_pages = changes_among(before, after, none, 0, page_count)
+  next_changes = next_changes_in(before, after, changed_pages)
   for bank in 0..bank_count {
     invariant lists_changes(changed_pages, before, after, none, 0, address_count)
     invariant every done in 0..bank {
       lists_changes(changed_pages, before, after, done, windows_start, windows_start + bank_size)
     }
 
-    changed_pages.append(changed_pages_in(before, after, bank))
+    changed_pages.append(changes_among(before, after, bank, first_window_page, pages_per_bank))
   }
 
   // A bank's byte is the same through every window, and work RAM is the same in every view.
@@ -73,50 +69,85 @@ pub fn Diff.new(take before: Snapshot, take after: Snapshot) -> Diff {
     }
   }
 
-  Diff { before, after, changed_pages: Set.of(changed_pages), next_changes: next }
+  Diff { before, after, changed_pages: Set.of(changed_pages), next_changes }
 }
 
-fn next_changes(before: Snapshot, after: Snapshot) -> NextChanges {
-  claim skips_no_change(result, before, after, 0)
-
-  var next = List.filled(address_count, no_change), found = no_change
-  for address in reverse 0..address_count {
-    if before.get(none, address) != after.get(none, address) { found = u32(address) }
-    next[address] = found
-  }
-
-  next
-}
-
-fn changed_pages_in(before: Snapshot, after: Snapshot, bank: Bank) -> List<Int> {
-  claim lists_changes(result, before, after, bank, windows_start, windows_start + bank_size)
+// Which of `count` pages in a view have changed.
+fn changes_among(
+  before: Snapshot,
+  after: Snapshot,
+  view: View,
+  first: Int,
+  count: Int,
+) -> List<Int> {
+  proved require 0 <= first < page_count, 0 <= count <= page_count - first
+  claim lists_changes(result, before, after, view, first * page_size, (first + count) * page_size)
 
   var changed = List<Int>()
-  for page in first_window_page..first_window_page + pages_per_bank {
-    if before.differs(after, Span { view: bank, start: page * page_size, size: page_size }) {
-      changed.push(page_behind(bank, page))
+  for page in first..first + count {
+    if before.differs(after, Span { view, start: page * page_size, size: page_size }) {
+      changed.push(page_behind(view, page))
     }
   }
 
   changed
 }
 
-pub fn Diff.touches(self, spans: [Span]) -> Bool {
-  claim result or @before.agrees_on(@after, spans)
+fn next_changes_in(before: Snapshot, after: Snapshot, changed_pages: [Int]) -> NextChanges {
+  proved require every page in changed_pages { 0 <= page < page_count }
+  proved require lists_changes(changed_pages, before, after, none, 0, address_count)
+  claim skips_no_change(result, before, after)
 
-  spans.any(span => if span.view is none {
-    span.start < address_count and @next_changes[max(span.start, 0)] < span.end()
-  } else {
-    @before.differs(@after, span)
-  })
+  var next = List.filled(address_count, end_of_page)
+  for at, page in changed_pages {
+    invariant next.size == address_count
+    invariant every start in 0..address_count {
+      changed_pages[at..].has(page_of(start)) or agree_until(before, after, start, next[start])
+    }
+
+    var found = end_of_page
+    for offset in reverse 0..page_size {
+      invariant next.size == address_count
+      invariant agree_until(before, after, page * page_size + offset, found) or offset == page_size
+      invariant offset < page_size or found == end_of_page
+      invariant every start in 0..address_count {
+        page * page_size <= start < page * page_size + offset
+          or changed_pages[at + 1..].has(page_of(start))
+          or agree_until(before, after, start, next[start])
+      }
+
+      address = page * page_size + offset
+      if before.get(none, address) != after.get(none, address) { found = u8(offset) }
+      next[address] = found
+    }
+  }
+
+  next
 }
 
-// From `first` on, nothing in the game's view has changed between an address and its next change.
-spec fn skips_no_change(next: [u32], before: Snapshot, after: Snapshot, first: Int) -> Bool {
-  next.size == address_count and every start in first..address_count {
-    every address in start..Int(next[start]) {
-      before.get(none, address) == after.get(none, address)
-    }
+pub fn Diff.touches(self, spans: [Span]) -> Bool {
+  claim result == not @before.agrees_on(@after, spans)
+
+  spans.any(span => not @ends_before_next_change(span) and @before.differs(@after, span))
+}
+
+fn Diff.ends_before_next_change(self, span: Span) -> Bool {
+  claim if result { @before.agrees(@after, span) }
+
+  span.view is none
+    and 0 <= span.start < address_count
+    and span.start % page_size + span.size <= @next_changes[span.start]
+}
+
+spec fn skips_no_change(next: [u8], before: Snapshot, after: Snapshot) -> Bool {
+  next.size == address_count
+    and every start in 0..address_count { agree_until(before, after, start, next[start]) }
+}
+
+// Nothing in the game's view has changed from `start` up to this offset in its page.
+spec fn agree_until(before: Snapshot, after: Snapshot, start: Int, offset: Int) -> Bool {
+  every address in start..page_of(start) * page_size + offset {
+    before.get(none, address) == after.get(none, address)
   }
 }
 
