@@ -1,14 +1,14 @@
 # Notes
 
 ## Open questions
-None.
+- Is 0.2 s the right time to wait for a tool that may have stalled? At first the hub can't tell one from a fast tool that its own system has held up, so rules 5 and 15 can't both be exact. A tool whose messages pass 4 MiB within 0.2 s of its stalling delays the others for the rest of that time. A shorter time would drop more fast tools on a busy machine.
 
 ## Rules that must always hold
 1. I only see values as they stood at the end of a frame, and never half of one.
 2. Every value that I'm sent is what a fresh walk of my pointer chain would find, however the game has moved its objects or switched its banks.
 3. I never miss a change without being told, and I'm not sent a value that hasn't changed.
 4. When my chain leaves valid memory I'm told once that it's broken, and then nothing until it recovers.
-5. Another tool can't touch my watches, and one that stalls holds up neither me nor the game.
+5. Another tool can't touch my watches, and one that stalls holds up neither me nor the game, beyond the moment that it takes to find out.
 6. Nothing that a game or a tool sends can crash the hub.
 7. However long my game is paused, and wherever in a line, my tools get just what they'd have got without the pause.
 8. Only one emulator writes to the console at a time, and a new one never costs my tools a frame that the old one finished.
@@ -41,6 +41,9 @@ None.
 - A collection's fields may overlap, repeat and come in any order. Each counts all of its words' bytes towards the 64 KiB.
 - While it waits for a tool, a collection's `broken NAME` counts as a plain watch's does: 128 bytes in a frame, and nothing beyond the message's 128 in a reply.
 - A client is dropped after 60 s of silence before the end of its first line, and so is a tool partway through any line. Between lines, a tool may be silent for ever.
-- A tool that reads nothing for 60 s while the hub is waiting to write to it is disconnected, with no last message and perhaps partway through a line. So may one that reads under about 6 KB a second, since the system reports progress in large steps.
+- A tool that reads nothing for 60 s while the hub is waiting to write to it is disconnected, with no last message and perhaps partway through a line. So may one that reads under about 6 KB a second, or 20 KB with a receive buffer of several MiB, since the system reports progress in large steps.
+- A tool that has stalled or read slowly for a while has to keep up for 0.2 s before the hub holds frames back for it again.
+- On a system that doesn't report a socket's unsent bytes, such as gVisor, a stalled tool takes 3.2 s to be found out.
+- The hub has room for one connection of any kind for each 2 MiB of its memory limit, and for at least 128, if it may open that many files.
 - A tool that shuts down its sending side gets its replies and is then disconnected.
 - After `error too_slow`, `bad_command` or `too_long`, a tool's place is free and the hub sends nothing more. The tool has 5 minutes to read that far, and whatever it sends meanwhile is ignored. It may have less if the hub runs out of connections. The 5 minutes begin once the error has fitted in its socket, and until then the 60 s for a tool that reads nothing still apply.
