@@ -100,16 +100,9 @@ fn next_changes_in(before: Snapshot, after: Snapshot, changed_pages: [Int]) -> N
 
   var next = List.filled(address_count, end_of_page)
   for at, page in changed_pages {
-    invariant next.size == address_count
-    invariant every start in 0..address_count {
-      changed_pages[at..].has(page_of(start)) or agree_until(before, after, start, next[start])
-    }
-
     var found = end_of_page
     for offset in reverse 0..page_size {
-      invariant next.size == address_count
       invariant agree_until(before, after, page * page_size + offset, found) or offset == page_size
-      invariant offset < page_size or found == end_of_page
       invariant every start in 0..address_count {
         page * page_size <= start < page * page_size + offset
           or changed_pages[at + 1..].has(page_of(start))
