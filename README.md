@@ -156,7 +156,7 @@ The messages that wait for a tool may count for up to 8 MiB. That estimates the 
 
 `too_slow` is only for a tool that doesn't take what the hub is ready to send it. When the hub itself can't keep up, it holds the game's next frame back, so frames arrive late and nobody is dropped. Tools share no limit on a frame's work, so heavy tools may delay the others.
 
-The hub holds a frame back only for a tool that has over 4 MiB of messages waiting and is keeping up. A tool stops keeping up once it has left the hub waiting for 0.2 s more than it has made up for. It makes up for that with time in which nothing waits for it, and by 1 ms for each 128 KB that it takes. So a tool that stalls or reads slowly is usually found out before it has 4 MiB waiting, and delays nobody. With the largest frames, or in a fast-forward, the others may wait about 0.2 s while it's found out, or longer if it's nearly fast enough.
+The hub holds a frame back only for a tool that has over 4 MiB of messages waiting and is keeping up. A tool stops keeping up once it has left the hub waiting for 0.2 s more than it has made up for. It makes up for that with time in which the hub isn't waiting for it, and by 1 ms for each 128 KB that it takes. So a tool that stalls or reads slowly is usually found out before it has 4 MiB waiting, and delays nobody. With the largest frames, or in a fast-forward, the others may wait about 0.2 s while it's found out, or longer if it's nearly fast enough.
 
 A request waits while its tool is behind, so an `unwatch` may come too late to prevent `too_slow`.
 
