@@ -25,11 +25,14 @@ fn main() {
     tasks.quit(1)
   }
 
+  // The listener would complain of a number that's more than the process may have open.
+  max_connections =
+    min(capacity.max_connections(memory_limit), talk.options.effective_max_connections())
   with SharedHub = Hub(places) {
     has_listened = listener.serve(
       "127.0.0.1",  // There's no sign-in, so other machines are kept out.
       port,
-      listener.Options { ..talk.options, max_connections: capacity.max_connections(memory_limit) },
+      listener.Options { ..talk.options, max_connections },
       number => Console.line("listening on 127.0.0.1:{number}"),
       connection => talk.handle_connection(edit connection),
       talk.send_goodbye,
