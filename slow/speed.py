@@ -1,5 +1,5 @@
 #!/usr/bin/env python3
-"""Checks that watches that name no bank are as fast as they were before banks (rule 13).
+"""Checks that watches that name no bank are as fast as they were before banks.
 
 Run it from the project's top, on a quiet machine. It builds both versions, and has them take turns
 on one core, so that both meet the same noise.
