@@ -7,7 +7,7 @@ import net
 import runtime
 import tasks
 import server/listener
-import ./capacity
+import ./capacity { Places }
 import ./hub { Hub }
 import ./talk { SharedHub }
 
@@ -28,8 +28,13 @@ fn main() {
   // The listener would complain of a number that's more than the process may have open.
   max_connections =
     min(capacity.max_connections(memory_limit), talk.options.effective_max_connections())
+  if not serve(port, places, max_connections) { tasks.quit(1) }
+}
+
+// Runs the hub until it's shut down. Returns false if it can't listen.
+fn serve(port: net.Port, places: Places, max_connections: Int) -> Bool {
   with SharedHub = Hub(places) {
-    has_listened = listener.serve(
+    listener.serve(
       "127.0.0.1",  // There's no sign-in, so other machines are kept out.
       port,
       listener.Options { ..talk.options, max_connections },
@@ -37,6 +42,5 @@ fn main() {
       connection => talk.handle_connection(edit connection),
       talk.send_goodbye,
     )
-    if not has_listened { tasks.quit(1) }
   }
 }

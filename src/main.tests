@@ -10,20 +10,7 @@ fn with_server(scenario: fn()) { scenarios.run(main, settings: ["--port", "8090"
 
 // Like `with_server`, for a hub on a machine that only has room for this many connections.
 fn with_small_server(max_connections: Int, scenario: fn()) {
-  scenarios.run(() => {
-    with SharedHub = Hub(64) {
-      _ = listener.serve(
-        "127.0.0.1",
-        scenarios.port,
-        listener.Options { ..talk.options, max_connections },
-        _ => {},
-        connection => talk.handle_connection(edit connection),
-        talk.send_goodbye,
-      )
-    }
-
-    0
-  }, scenario)
+  scenarios.run(() => if serve(scenarios.port, 64, max_connections) { 0 } else { 1 }, scenario)
 }
 
 // Sends text on the named connection, which stays open, and returns what arrives within a second.
