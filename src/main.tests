@@ -3,6 +3,9 @@ import net
 import tasks
 import server/listener
 import server/scenarios { checkpoint, close, send_sigterm, wait, write_bytes, write_bytes_until }
+import ./scenes/clients {
+  ask, changes_in, plain_client, play, receive, send, send_last, start_game,
+}
 
 with scenarios
 
@@ -11,33 +14,6 @@ fn with_server(scenario: fn()) { scenarios.run(main, settings: ["--port", "8090"
 // Like `with_server`, for a hub on a machine that only has room for this many connections.
 fn with_small_server(max_connections: Int, scenario: fn()) {
   scenarios.run(() => if serve(scenarios.port, 64, max_connections) { 0 } else { 1 }, scenario)
-}
-
-// Sends text on the named connection, which stays open, and returns what arrives within a second.
-fn send(connection: Str, text: Str) -> Text {
-  write_bytes(connection, text, 1s).bytes().utf8_lossy()
-}
-
-fn receive(connection: Str) -> Text { send(connection, "") }
-
-// Sends lines from the emulator, and returns what the connection named "tool" is then told.
-fn play(lines: Str) -> Text {
-  expect send("game", lines) == ""
-  receive("tool")
-}
-
-// Like `send`, for bytes after which the hub has to close the connection.
-fn send_last(connection: Str, bytes: [u8], timeout: Duration = 1s) -> Text {
-  reply = write_bytes(connection, bytes, timeout)
-  expect reply.is_closed()
-  reply.bytes().utf8_lossy()
-}
-
-// Leaves "tool" watching hp, and "game" let in as the emulator, before its first frame.
-fn start_game() {
-  expect send("tool", "subscribe\nwatch hp u16 0x2000\n") == "offline\nbroken hp\n"
-  expect send("game", "publish\n") == "ok\n"
-  expect receive("tool") == "online\n"
 }
 
 test "a client has to begin by saying what it is" {
@@ -93,6 +69,7 @@ test "of the emulators that arrive at once, exactly one is let in" {
 test "an emulator that closes and reconnects at once is let in, after all of its frames" {
   with_server(() => {
     start_game()
+    expect ask("watch hp u16 0x2000") == "broken hp\n"
     numbers = List.filled_by(60, index => index + 1)
     _ = write_bytes("game", numbers.map(n => "write 0x2000 {n.hex(2)}\nframe {n}\n").join(""), 0s)
     close("game")
@@ -106,6 +83,7 @@ test "an emulator that closes and reconnects at once is let in, after all of its
 test "a waiting emulator holds nobody up, and its lines don't count if it's refused" {
   with_server(() => {
     start_game()
+    expect ask("watch hp u16 0x2000") == "broken hp\n"
     expect send("next", "publish\nwrite 0x2000 0900\nframe 9\n") == ""
     _ = write_bytes("game", "write 0x2001 01\nframe 1\n", 0s)
     expect write_bytes("tool", "", 10ms).bytes() == "frame 1\nvalue hp 256\nend\n"
@@ -118,6 +96,7 @@ test "a waiting emulator holds nobody up, and its lines don't count if it's refu
 test "a waiting emulator is let in as soon as the place is free, and then its lines count" {
   with_server(() => {
     start_game()
+    expect ask("watch hp u16 0x2000") == "broken hp\n"
     expect write_bytes("next", "publish\nwrite 0x2000 0900\nframe 9\n", 3s).bytes() == ""
     _ = write_bytes("game", "write 0x2001 01\n", 0s)
     close("game")
@@ -129,6 +108,7 @@ test "a waiting emulator is let in as soon as the place is free, and then its li
 test "of two waiting emulators, one is let in, and the other waits out its own 5 s" {
   with_server(() => {
     start_game()
+    expect ask("watch hp u16 0x2000") == "broken hp\n"
     start = Clock.monotonic()
     (replies, _) = tasks.all(
       () => tasks.map_index(2, i => {
@@ -149,6 +129,7 @@ test "a waiting emulator may send more than its socket holds, and shut down its 
   write_count = each(0, 20)
   with_server(() => {
     start_game()
+    expect ask("watch hp u16 0x2000") == "broken hp\n"
     next = net.connect("127.0.0.1", scenarios.port)
     _ = tasks.all(
       () => {
@@ -280,8 +261,8 @@ test "a refused request leaves a tool connected, but a line that's no command do
 
 test "nothing shows until its frame ends, even to a watch that's added meanwhile" {
   with_server(() => {
-    expect send("game", "publish\nwrite 0x2000 01\nframe 1\nwrite 0x2000 02\n") == "ok\n"
-    expect send("tool", "subscribe\nwatch x u8 0x2000\n") == "online\nvalue x 1\n"
+    start_game("write 0x2000 01\nframe 1\nwrite 0x2000 02\n")
+    expect ask("watch x u8 0x2000") == "value x 1\n"
     expect play("write 0x2000 01\nframe 2\nwrite 0x2000 03\n") == ""
     expect play("write 0x2000 04\nframe 3") == ""
     expect play("0\n") == "frame 30\nvalue x 4\nend\n"
@@ -290,8 +271,8 @@ test "nothing shows until its frame ends, even to a watch that's added meanwhile
 
 test "a frame that the emulator never finishes is never shown, and watches outlive the emulator" {
   with_server(() => {
-    expect send("game", "publish\nwrite 0x2000 01\nframe 9\nwrite 0x2000 02\nframe 1") == "ok\n"
-    expect send("tool", "subscribe\nwatch x u8 0x2000\n") == "online\nvalue x 1\n"
+    start_game("write 0x2000 01\nframe 9\nwrite 0x2000 02\nframe 1")
+    expect ask("watch x u8 0x2000") == "value x 1\n"
     close("game")
     expect receive("tool") == "offline\n"
     expect send("game", "publish\n") == "ok\n"
@@ -317,8 +298,8 @@ fn end_connection(connection: Str, ending: Ending) {
 test "however an emulator's connection ends, its half frame is dropped and its place is freed" {
   ending = each(Ending.all.filter(way => way != :half_line))  // For an emulator, that's a pause.
   with_server(() => {
-    expect send("game", "publish\nbank 0 1\nwrite 0x8000 01\nframe 1\nwrite 0x8000 02\n") == "ok\n"
-    expect send("tool", "subscribe\nwatch x u8 0x8000\n") == "online\nvalue x 1\n"
+    start_game("bank 0 1\nwrite 0x8000 01\nframe 1\nwrite 0x8000 02\n")
+    expect ask("watch x u8 0x8000") == "value x 1\n"
     end_connection("game", ending)
     expect receive("tool") == "offline\n"
     expect send("next", "publish\nframe 0\nbank 0 1\nframe 0\n") == "ok\n"
@@ -328,8 +309,8 @@ test "however an emulator's connection ends, its half frame is dropped and its p
 
 test "an emulator that's refused changes nothing, even in the middle of a frame" {
   with_server(() => {
-    expect send("game", "publish\nframe 1\nwrite 0x2000 01\n") == "ok\n"
-    expect send("tool", "subscribe\nwatch x u8 0x2000\n") == "online\nvalue x 0\n"
+    start_game("frame 1\nwrite 0x2000 01\n")
+    expect ask("watch x u8 0x2000") == "value x 0\n"
     expect send_last("second", "publish\nwrite 0x2000 02\nframe 9\n", 6s) == "error busy\n"
     expect play("frame 2\n") == "frame 2\nvalue x 1\nend\n"
   })
@@ -338,8 +319,8 @@ test "an emulator that's refused changes nothing, even in the middle of a frame"
 test "however a tool's connection ends, it frees its own place and no other" {
   ending = each(Ending.all)
   with_server(() => {
-    expect send("game", "publish\n") == "ok\n"
-    expect send("tool", "subscribe\nwatch x u8 0x2000\n") == "online\nbroken x\n"
+    start_game()
+    expect ask("watch x u8 0x2000") == "broken x\n"
     for number in 1..64 { expect send("tool-{number}", "subscribe\n") == "online\n" }
     end_connection("tool-1", ending)
     expect send("late", "subscribe\n") == "online\n"
@@ -351,8 +332,8 @@ test "however a tool's connection ends, it frees its own place and no other" {
 test "a paused game and a silent tool stay connected" {
   (before, after) = each(("", "frame 1\n"), ("fra", "me 1\n"))
   with_server(() => {
-    expect send("game", "publish\n" + before) == "ok\n"
-    expect send("tool", "subscribe\nwatch x u8 0x2000\n") == "online\nbroken x\n"
+    start_game(before)
+    expect ask("watch x u8 0x2000") == "broken x\n"
     wait(2h, jumps: 10)
     expect play(after) == "frame 1\nvalue x 0\nend\n"
   })
@@ -361,6 +342,7 @@ test "a paused game and a silent tool stay connected" {
 test "a game that stops at a breakpoint partway through a line goes on an hour later" {
   with_server(() => {
     start_game()
+    expect ask("watch hp u16 0x2000") == "broken hp\n"
     expect play("write 0x2000 6400\nframe 1\nwrite 0x2000 63") == "frame 1\nvalue hp 100\nend\n"
     wait(1h, jumps: 10)
     expect receive("tool") == ""
@@ -371,6 +353,7 @@ test "a game that stops at a breakpoint partway through a line goes on an hour l
 test "a game that's closed at a breakpoint loses its half line, and frees its place" {
   with_server(() => {
     start_game()
+    expect ask("watch hp u16 0x2000") == "broken hp\n"
     expect play("write 0x2000 6400\nframe 1") == ""
     wait(10m)
     expect receive("tool") == ""
@@ -391,8 +374,8 @@ test "a game may pause at every byte, for any time, and its tool gets just the s
     ("bank 0 none\nframe 3\n", "frame 3\nbroken hp\nend\n"),
   ]
   with_server(() => {
-    expect send("game", "publish\n") == "ok\n"
-    expect send("tool", "subscribe\nwatch hp u16 [0x2000]+4\n") == "online\nbroken hp\n"
+    start_game()
+    expect ask("watch hp u16 [0x2000]+4") == "broken hp\n"
     for (lines, report) in frames {
       for at in 0..lines.size {
         wait(pause, jumps: 2)
@@ -408,6 +391,7 @@ test "a pause doesn't change how long a game's line may be" {
   at = each(1, 16_448)
   with_server(() => {
     start_game()
+    expect ask("watch hp u16 0x2000") == "broken hp\n"
     expect play(line[..at]) == ""
     wait(1h, jumps: 2)
     if size == 16_448 {
@@ -425,6 +409,7 @@ test "a paused game isn't dropped to make room, when the hub has run out of conn
   (before, after) = each(("", "frame 1\n"), ("fra", "me 1\n"))
   with_small_server(2, () => {
     start_game()
+    expect ask("watch hp u16 0x2000") == "broken hp\n"
     expect play("write 0x2000 07\n" + before) == ""
     wait(1h, jumps: 10)
     expect write_bytes("extra", "subscribe\n", 10s).bytes() == "error full\n"
@@ -442,8 +427,8 @@ test "a minute's silence ends a client before its first line, and a tool partway
 
 test "a tool gets its frames partway through a line, and they don't put off its timeout" {
   with_server(() => {
-    expect send("game", "publish\n") == "ok\n"
-    expect send("tool", "subscribe\nwatch x u8 0x2000\nwatch y u") == "online\nbroken x\n"
+    start_game()
+    expect send("tool", "watch x u8 0x2000\nwatch y u") == "broken x\n"
     expect play("frame 0\n") == "frame 0\nvalue x 0\nend\n"
     expect send("tool", "8 0x2001\nunwa") == "value y 0\n"
     for n in 1..=5 {
@@ -457,8 +442,8 @@ test "a tool gets its frames partway through a line, and they don't put off its 
 
 test "each tool has names of its own" {
   with_server(() => {
-    expect send("game", "publish\nwrite 0x2000 0102\nframe 1\n") == "ok\n"
-    expect send("tool", "subscribe\nwatch x u8 0x2000\n") == "online\nvalue x 1\n"
+    start_game("write 0x2000 0102\nframe 1\n")
+    expect ask("watch x u8 0x2000") == "value x 1\n"
     expect send("other", "subscribe\nwatch x u8 0x2001\n") == "online\nvalue x 2\n"
     expect send("other", "unwatch x\nunwatch x\n") == "removed x\nerror no_such_watch x\n"
     expect play("write 0x2000 0304\nframe 2\n") == "frame 2\nvalue x 3\nend\n"
@@ -478,7 +463,7 @@ test "there's room for 64 tools, and one that leaves frees its place" {
 
 test "tools that join while frames arrive each see every frame after their first reading" {
   with_server(() => {
-    expect send("game", "publish\nframe 0\n") == "ok\n"
+    start_game("frame 0\n")
     heard = simulate(only: [], () => tasks.map_index(4, client => {
       if client > 0 {
         return send("tool-{client}", "subscribe\nwatch x u8 0x2000\n")
@@ -497,9 +482,9 @@ test "tools that join while frames arrive each see every frame after their first
 
 test "a tool that stops reading holds nobody up, and is told where its frames stop" {
   with_server(() => {
-    expect send("game", "publish\n") == "ok\n"
+    start_game()
     expect send("stalled", "subscribe\nwatch ram u8[0x6000] 0x2000\n") == "online\nbroken ram\n"
-    expect send("tool", "subscribe\nwatch x u8 0x2000\n") == "online\nbroken x\n"
+    expect ask("watch x u8 0x2000") == "broken x\n"
     expect play(List.filled_by(60, n => "write 0x2000 {n.hex(2)}\nframe {n}\n").join(""))
       == List.filled_by(60, n => "frame {n}\nvalue x {n}\nend\n").join("")
 
@@ -515,8 +500,8 @@ test "a tool that stops reading holds nobody up, and is told where its frames st
 // Leaves "tool" with more to read than its socket holds, though far less than its outbox does.
 // Returns all that it's owed.
 fn stall_tool() -> Text {
-  expect send("game", "publish\n") == "ok\n"
-  expect send("tool", "subscribe\nwatch ram u8[0x6000] 0x2000\n") == "online\nbroken ram\n"
+  start_game()
+  expect ask("watch ram u8[0x6000] 0x2000") == "broken ram\n"
   expect send("game", List.filled_by(4, n => "write 0x2000 0{n}\nframe {n}\n").join("")) == ""
   List.filled_by(4, n => "frame {n}\nvalue ram {n}{" 0".repeat(0x5FFF)}\nend\n").join("")
 }
@@ -541,13 +526,9 @@ test "a tool that reads nothing for a minute is dropped, with no last message" {
   })
 }
 
-// Returns a second tool that hasn't read any of these frames. It's on a plain socket, since a named
-// connection reads whenever it writes.
+// Returns a second tool that hasn't read any of these frames.
 fn tool_behind_by(frame_count: Size) -> net.Conn {
-  socket = net.connect("127.0.0.1", scenarios.port)
-  socket.add("subscribe\nwatch map u8[1024] 0x2000\n")
-  wait(1s)
-  expect (socket.next() else []) == "online\nbroken map\n"
+  socket = plain_client("subscribe\nwatch map u8[1024] 0x2000\n", "online\nbroken map\n")
   frames = List.filled_by(frame_count, n => "write 0x2000 {(n % 256).hex(2)}\nframe {n}\n")
   _ = play(frames.join(""))
   socket
@@ -574,6 +555,7 @@ test "a dismissed tool that starts to read after 4 minutes 50 s gets its frames 
   (line, reason) = each(("nonsense", "bad_command"), ("a".repeat(20_000), "too_long"))
   with_server(() => {
     start_game()
+    expect ask("watch hp u16 0x2000") == "broken hp\n"
     behind = tool_behind_by(5)
     behind.add("{line}\n")
     expect request_for(4m + 50s, behind)
@@ -587,6 +569,7 @@ test "a dismissed tool that never hangs up is cut off by 5 minutes 30 s" {
   silence = each(0s, 5m + 20s)
   with_server(() => {
     start_game()
+    expect ask("watch hp u16 0x2000") == "broken hp\n"
     behind = tool_behind_by(5)
     behind.add("{line}\n")
     wait(silence)
@@ -597,6 +580,7 @@ test "a dismissed tool that never hangs up is cut off by 5 minutes 30 s" {
 test "a tool that was too slow has the same 5 minutes" {
   with_server(() => {
     start_game()
+    expect ask("watch hp u16 0x2000") == "broken hp\n"
     behind = tool_behind_by(1100)  // An outbox holds 992 of these frames.
     expect read_to_end(behind).ends_with("end\nerror too_slow\n")
     expect request_for(4m + 50s, behind)
@@ -606,8 +590,7 @@ test "a tool that was too slow has the same 5 minutes" {
 
 test "a shutdown doesn't wait for idle clients" {
   with_server(() => {
-    expect send("game", "publish\n") == "ok\n"
-    expect send("tool", "subscribe\n") == "online\n"
+    start_game()
     since = checkpoint()
     send_sigterm()
     expect since.exit_codes() == [0]
@@ -621,6 +604,7 @@ test "a shutdown doesn't wait for a waiting emulator, and gives a half line unde
   sent_behind = each("", "frame 1\nfra")
   with_server(() => {
     start_game()
+    expect ask("watch hp u16 0x2000") == "broken hp\n"
     expect play(paused_after) == ""
     expect write_bytes("next", "publish\n" + sent_behind, 10ms).bytes() == ""
     since = checkpoint()
@@ -632,27 +616,9 @@ test "a shutdown doesn't wait for a waiting emulator, and gives a half line unde
   })
 }
 
-// Like `with_server`, once "game" has been let in and "tool" has subscribed.
-fn with_game(scenario: fn()) {
-  with_server(() => {
-    expect send("game", "publish\n") == "ok\n"
-    expect send("tool", "subscribe\n") == "online\n"
-    scenario()
-  })
-}
-
-fn ask(request: Str) -> Text { send("tool", "{request}\n") }
-
-// Plays a frame with these lines, and returns what the tool gets between `frame` and `end`.
-fn changes_in(frame: Int, lines: Str) -> Text? {
-  heard = play("{lines}frame {frame}\n")
-  if heard == "" { return none }
-  expect heard.starts_with("frame {frame}\n") and heard.ends_with("\nend\n")
-  heard.trim_prefix("frame {frame}\n").trim_suffix("end\n")
-}
-
 test "a tool collects an array of records" {
-  with_game(() => {
+  with_server(() => {
+    start_game()
     expect changes_in(1, "write 0x3000 0aff800014020000\n") is none
     expect ask("collect e array 0x3000 4 3 u8@0,i8@1,u8:7@2")
       == "rows e 3 all\nrow e 0 10 -1 1\nrow e 1 20 2 0\nrow e 2 0 0 0\n"
@@ -664,7 +630,8 @@ test "a tool collects an array of records" {
 }
 
 test "a table's rows follow their objects through a move and a bank switch" {
-  with_game(() => {
+  with_server(() => {
+    start_game()
     expect changes_in(
       1,
       "bank 0 9\nwrite 0x2000 003000000080\nwrite 0x3004 6400\nwrite 0x8004 2c01\n",
@@ -680,7 +647,8 @@ test "a table's rows follow their objects through a move and a bank switch" {
 }
 
 test "a collection shrinks and grows with its count, and is sent whole when it recovers" {
-  with_game(() => {
+  with_server(() => {
+    start_game()
     expect changes_in(1, "write 0x2000 003002\nwrite 0x3000 05060708\n") is none
     expect ask("collect bag array [0x2000] 1 3 u8@0 u8 0x2002")
       == "rows bag 2 all\nrow bag 0 5\nrow bag 1 6\n"
@@ -694,7 +662,8 @@ test "a collection shrinks and grows with its count, and is sent whole when it r
 }
 
 test "a list grows, loses its head, and runs into an empty window" {
-  with_game(() => {
+  with_server(() => {
+    start_game()
     expect ask("collect b list 0x2000 2 8 u8[2]@0") == "broken b\n"
     expect changes_in(1, "") == "rows b 0 all\n"
     expect changes_in(2, "write 0x3000 01021030\nwrite 0x3010 0304\nwrite 0x2000 0030\n")
@@ -707,7 +676,8 @@ test "a list grows, loses its head, and runs into an empty window" {
 }
 
 test "a full list has each of its endings, and a new collection sees no unfinished frame" {
-  with_game(() => {
+  with_server(() => {
+    start_game()
     expect changes_in(1, "write 0x2000 0030\nwrite 0x3000 103007\nwrite 0x3010 000008\n") is none
     expect ask("collect b list 0x2000 0 2 u8@2") == "rows b 2 all\nrow b 0 7\nrow b 1 8\n"
     expect changes_in(2, "write 0x3010 0030\n") == "rows b 2 loop\n"
@@ -719,7 +689,8 @@ test "a full list has each of its endings, and a new collection sees no unfinish
 }
 
 test "a collection's rows are in numerical order, at its name's place among the other changes" {
-  with_game(() => {
+  with_server(() => {
+    start_game()
     expect changes_in(1, "") is none
     expect ask("watch z u8 0x7FFF") == "value z 0\n"
     zeros = List.filled_by(11, number => "row m {number} 0\n").join("")
@@ -731,7 +702,8 @@ test "a collection's rows are in numerical order, at its name's place among the 
 }
 
 test "a collection shares the limits and the errors of watches" {
-  with_game(() => {
+  with_server(() => {
+    start_game()
     expect ask("collect a array 0x2000 62 1024 u8[62]@0") == "broken a\n"
     expect ask("watch x u8 0x2000") == "error too_many_bytes x\n"
     expect ask("watch a u8 0x2000") == "error name_taken a\n"
@@ -750,7 +722,8 @@ fn u16_hex(number: Int) -> Text { "{(number % 256).hex(2)}{(number / 256).hex(2)
 test "a list may have 1,024 rows" {
   nodes =
     List.filled_by(1024, n => u16_hex(if n == 1023 { 0 } else { 0x3004 + 4 * n }) + u16_hex(n))
-  with_game(() => {
+  with_server(() => {
+    start_game()
     expect changes_in(1, "write 0x2000 0030\nwrite 0x3000 {nodes.join("")}\n") is none
     expect ask("collect b list 0x2000 0 1024 u16@2")
       == "rows b 1024 all\n" + List.filled_by(1024, n => "row b {n} {n}\n").join("")
@@ -773,7 +746,8 @@ fn counting_frames(frame_count: Size, size: Size) -> Text {
 }
 
 test "a tool that falls behind on a collection holds nobody up, and gets only whole frames" {
-  with_game(() => {
+  with_server(() => {
+    start_game()
     expect send("stalled", "subscribe\ncollect e array 0x2000 0 1024 u8@0\n")
       == "online\nbroken e\n"
     expect ask("collect e array 0x2000 0 1 u8@0") == "broken e\n"
@@ -789,7 +763,8 @@ test "a tool that falls behind on a collection holds nobody up, and gets only wh
 }
 
 test "a watch that names a bank reads it while it's switched out" {
-  with_game(() => {
+  with_server(() => {
+    start_game()
     expect changes_in(1, "bank 0 9\nwrite 0x8004 6400\nbank 0 3\nwrite 0x8004 0700\n") is none
     expect ask("watch hp u16 9:0x8004") == "value hp 100\n"
     expect ask("watch seen u16 0x8004") == "value seen 7\n"
@@ -800,7 +775,8 @@ test "a watch that names a bank reads it while it's switched out" {
 }
 
 test "a named bank has what the game wrote to it through any window" {
-  with_game(() => {
+  with_server(() => {
+    start_game()
     expect changes_in(1, "") is none
     expect ask("watch t u8 63:0x8010") == "value t 0\n"
     expect changes_in(2, "bank 2 63\nwrite 0xC010 05\nbank 2 none\n") == "value t 5\n"
@@ -810,7 +786,8 @@ test "a named bank has what the game wrote to it through any window" {
 }
 
 test "a chain that names a bank is followed through that bank and work RAM" {
-  with_game(() => {
+  with_server(() => {
+    start_game()
     writes = "write 0x2000 00a0\nwrite 0xA000 10a0\nwrite 0xA014 2c01\nwrite 0x3004 0800\n"
     expect changes_in(1, "bank 1 9\n{writes}bank 1 4\n") is none
     expect ask("watch hp u16 9:[[0x2000]]+4") == "value hp 300\n"
@@ -823,7 +800,8 @@ test "a chain that names a bank is followed through that bank and work RAM" {
 }
 
 test "a named bank follows work RAM, repeats in each window, and ends at 0xFFFF" {
-  with_game(() => {
+  with_server(() => {
+    start_game()
     expect changes_in(1, "bank 0 1\nwrite 0x7FFF 0102\nwrite 0x9FFF 03\nbank 0 none\n") is none
     expect ask("watch a u8[2] 1:0x7FFF") == "value a 1 2\n"
     expect ask("watch b u8[2] 0x1:0x9FFF") == "value b 3 2\n"
@@ -834,7 +812,8 @@ test "a named bank follows work RAM, repeats in each window, and ends at 0xFFFF"
 }
 
 test "a list that names a bank has its pointers and objects there" {
-  with_game(() => {
+  with_server(() => {
+    start_game()
     writes = "write 0x2000 0080\nwrite 0x8000 108007\nwrite 0x8010 000008\n"
     expect changes_in(1, "bank 0 5\n{writes}bank 0 6\n") is none
     expect ask("collect b list 5:0x2000 0 8 u8@2") == "rows b 2 all\nrow b 0 7\nrow b 1 8\n"
@@ -844,7 +823,8 @@ test "a list that names a bank has its pointers and objects there" {
 }
 
 test "a count follows only its own address" {
-  with_game(() => {
+  with_server(() => {
+    start_game()
     expect changes_in(1, "bank 0 2\nwrite 0x8000 0a0b0c\nbank 0 7\nwrite 0x8000 02\n") is none
     expect ask("collect p array 2:0x8000 1 3 u8@0 u8 7:0x8000")
       == "rows p 2 all\nrow p 0 10\nrow p 1 11\n"
@@ -856,7 +836,8 @@ test "a count follows only its own address" {
 }
 
 test "a bad bank is a bad address, and leaves the tool connected" {
-  with_game(() => {
+  with_server(() => {
+    start_game()
     expect changes_in(1, "") is none
     for address in ["64:0x8000", "none:0x8000", ":0x8000", "9:", "9:9:0x8000", "[9:0x8000]"] {
       expect ask("watch a u8 {address}") == "error bad_address\n"
@@ -869,7 +850,8 @@ test "a bad bank is a bad address, and leaves the tool connected" {
 }
 
 test "a named bank is only seen as it stood at a frame's end, even when the emulator changes" {
-  with_game(() => {
+  with_server(() => {
+    start_game()
     expect ask("watch a u8 3:0x8000") == "broken a\n"
     expect changes_in(1, "bank 0 3\nwrite 0x8000 01\n") == "value a 1\n"
     expect play("write 0x8000 02\n") == ""
@@ -883,7 +865,8 @@ test "a named bank is only seen as it stood at a frame's end, even when the emul
 }
 
 test "a map that names its bank is sent once, however often the music takes its window" {
-  with_game(() => {
+  with_server(() => {
+    start_game()
     expect changes_in(0, "bank 0 5\nwrite 0x8000 0909\nbank 0 3\nwrite 0x8000 0102\n") is none
     expect ask("watch map u8[2] 3:0x8000") == "value map 1 2\n"
     frames = List.filled_by(600, n => "bank 0 {if n % 4 == 3 { 5 } else { 3 }}\nframe {n}\n")
@@ -902,12 +885,9 @@ type FrameGap = Int where 0 <= it <= 20  // in milliseconds
 // Returns a tool that has these watches, and has read their replies.
 fn collector(collection_count: Size, name_size: Size) -> net.Conn {
   names = List.filled_by(collection_count, number => number.zero_pad(name_size))
-  socket = net.connect("127.0.0.1", scenarios.port)
-  socket.add("subscribe\n")
-  for name in names { socket.add("collect {name} array 0x2000 0 1024 u8@0\n") }
-  wait(1s)
-  expect (socket.next() else []) == "online\n" + names.map(name => "broken {name}\n").join("")
-  socket
+  requests = names.map(name => "collect {name} array 0x2000 0 1024 u8@0\n").join("")
+  replies = names.map(name => "broken {name}\n").join("")
+  plain_client("subscribe\n{requests}", "online\n{replies}")
 }
 
 // Reads as fast as it can until it has this frame, and returns the frames' numbers and any error.
@@ -929,20 +909,13 @@ fn play_counting_frames(frame_count: Int, gap: Duration, game: net.Conn) {
   }
 }
 
-fn new_game() -> net.Conn {
-  game = net.connect("127.0.0.1", scenarios.port)
-  game.add("publish\n")
-  expect (game.next() else []) == "ok\n"
-  game
-}
-
 test "tools that take everything as soon as it's sent get every frame" (
   appetites: Appetites,
   gap: FrameGap,
 ) {
   set_time_limit(120s)
   with_server(() => {
-    game = new_game()
+    game = plain_client("publish\n", "ok\n")
     tools = appetites.map(appetite => collector(appetite.collection_count, appetite.name_size))
     (outlines, _) = tasks.all(
       () => tasks.map(tools, tool => outline_until(20, tool)),
@@ -978,12 +951,9 @@ test "a tool that reads slowly is dropped, and delays the others only while it m
   pause = each(50ms, 300ms)
   (collection_count, frame_count, limit) = each((1, 160, 5ms), (21, 20, 250ms))
   with_server(() => {
-    game = new_game()
+    game = plain_client("publish\n", "ok\n")
     slow = collector(collection_count, 64)
-    prompt = net.connect("127.0.0.1", scenarios.port)
-    prompt.add("subscribe\nwatch x u8 0x2000\n")
-    wait(1s)
-    expect (prompt.next() else []) == "online\nbroken x\n"
+    prompt = plain_client("subscribe\nwatch x u8 0x2000\n", "online\nbroken x\n")
     (is_dropped, delay, _) = tasks.all(
       () => is_dropped_reading_every(pause, slow),
       () => longest_delay(frame_count, prompt),
