@@ -4,7 +4,8 @@ import tasks
 import server/listener
 import server/scenarios { checkpoint, close, send_sigterm, wait, write_bytes, write_bytes_until }
 import ./scenes/clients {
-  ask, changes_in, plain_client, play, receive, send, send_last, start_game,
+  ask, changes_in, counting_frame, counting_frames, counting_reports, plain_client, play, receive,
+  send, send_last, start_game,
 }
 
 with scenarios
@@ -70,12 +71,10 @@ test "an emulator that closes and reconnects at once is let in, after all of its
   with_server(() => {
     start_game()
     expect ask("watch hp u16 0x2000") == "broken hp\n"
-    numbers = List.filled_by(60, index => index + 1)
-    _ = write_bytes("game", numbers.map(n => "write 0x2000 {n.hex(2)}\nframe {n}\n").join(""), 0s)
+    _ = write_bytes("game", counting_frames(60), 0s)
     close("game")
     expect send("game", "publish\n") == "ok\n"
-    expect receive("tool")
-      == numbers.map(n => "frame {n}\nvalue hp {n}\nend\n").join("") + "offline\nonline\n"
+    expect receive("tool") == counting_reports(60, "hp") + "offline\nonline\n"
     expect play("frame 1\n") == "frame 1\nvalue hp 0\nend\n"
   })
 }
@@ -433,7 +432,7 @@ test "a tool gets its frames partway through a line, and they don't put off its 
     expect send("tool", "8 0x2001\nunwa") == "value y 0\n"
     for n in 1..=5 {
       wait(9s)
-      expect play("write 0x2000 0{n}\nframe {n}\n") == "frame {n}\nvalue x {n}\nend\n"
+      expect play(counting_frame(n)) == "frame {n}\nvalue x {n}\nend\n"
     }
 
     expect write_bytes("tool", "", 15s).is_closed()
@@ -469,7 +468,7 @@ test "tools that join while frames arrive each see every frame after their first
         return send("tool-{client}", "subscribe\nwatch x u8 0x2000\n")
       }
 
-      send("game", [1, 2, 3].map(n => "write 0x2000 0{n}\nframe {n}\nwrite 0x2000 FF\n").join(""))
+      send("game", [1, 2, 3].map(n => "{counting_frame(n)}write 0x2000 FF\n").join(""))
     }))
 
     frames = [1, 2, 3].map(n => "frame {n}\nvalue x {n}\nend\n")
@@ -485,15 +484,13 @@ test "a tool that stops reading holds nobody up, and is told where its frames st
     start_game()
     expect send("stalled", "subscribe\nwatch ram u8[0x6000] 0x2000\n") == "online\nbroken ram\n"
     expect ask("watch x u8 0x2000") == "broken x\n"
-    expect play(List.filled_by(60, n => "write 0x2000 {n.hex(2)}\nframe {n}\n").join(""))
-      == List.filled_by(60, n => "frame {n}\nvalue x {n}\nend\n").join("")
+    expect play(counting_frames(60)) == counting_reports(60, "x")
 
     reply = write_bytes_until("stalled", "", 10s, _ => false)
     heard = reply.bytes().utf8_lossy()
-    zeros = " 0".repeat(0x5FFF)
-    frames = List.filled_by(heard.count("end\n"), n => "frame {n}\nvalue ram {n}{zeros}\nend\n")
-    expect heard == frames.join("") + "error too_slow\n"
-    expect frames.size >= 42 and reply.is_closed()  // An outbox holds 42 of these frames.
+    frame_count = heard.count("end\n")
+    expect heard == counting_reports(frame_count, "ram", 0x6000) + "error too_slow\n"
+    expect frame_count >= 42 and reply.is_closed()  // An outbox holds 42 of these frames.
   })
 }
 
@@ -502,8 +499,8 @@ test "a tool that stops reading holds nobody up, and is told where its frames st
 fn stall_tool() -> Text {
   start_game()
   expect ask("watch ram u8[0x6000] 0x2000") == "broken ram\n"
-  expect send("game", List.filled_by(4, n => "write 0x2000 0{n}\nframe {n}\n").join("")) == ""
-  List.filled_by(4, n => "frame {n}\nvalue ram {n}{" 0".repeat(0x5FFF)}\nend\n").join("")
+  expect send("game", counting_frames(4)) == ""
+  counting_reports(4, "ram", 0x6000)
 }
 
 test "a tool that reads nothing for just under a minute loses nothing" {
@@ -529,8 +526,7 @@ test "a tool that reads nothing for a minute is dropped, with no last message" {
 // Returns a second tool that hasn't read any of these frames.
 fn tool_behind_by(frame_count: Size) -> net.Conn {
   socket = plain_client("subscribe\nwatch map u8[1024] 0x2000\n", "online\nbroken map\n")
-  frames = List.filled_by(frame_count, n => "write 0x2000 {(n % 256).hex(2)}\nframe {n}\n")
-  _ = play(frames.join(""))
+  _ = play(counting_frames(frame_count))
   socket
 }
 
@@ -559,8 +555,7 @@ test "a dismissed tool that starts to read after 4 minutes 50 s gets its frames 
     behind = tool_behind_by(5)
     behind.add("{line}\n")
     expect request_for(4m + 50s, behind)
-    frames = List.filled_by(5, n => "frame {n}\nvalue map {n}{" 0".repeat(1023)}\nend\n")
-    expect read_to_end(behind) == frames.join("") + "error {reason}\n"
+    expect read_to_end(behind) == counting_reports(5, "map", 1024) + "error {reason}\n"
   })
 }
 
@@ -732,8 +727,8 @@ test "a list may have 1,024 rows" {
   })
 }
 
-// The first frames of a collection whose rows all hold the frame's number.
-fn counting_frames(frame_count: Size, size: Size) -> Text {
+// Like `counting_reports`, for a collection whose rows all read the byte at 0x2000.
+fn collection_reports(frame_count: Size, size: Size) -> Text {
   var text = ""
   for n in 0..frame_count {
     text.add("frame {n}\n")
@@ -751,13 +746,12 @@ test "a tool that falls behind on a collection holds nobody up, and gets only wh
     expect send("stalled", "subscribe\ncollect e array 0x2000 0 1024 u8@0\n")
       == "online\nbroken e\n"
     expect ask("collect e array 0x2000 0 1 u8@0") == "broken e\n"
-    expect play(List.filled_by(75, n => "write 0x2000 {n.hex(2)}\nframe {n}\n").join(""))
-      == counting_frames(75, 1)
+    expect play(counting_frames(75)) == collection_reports(75, 1)
 
     reply = write_bytes_until("stalled", "", 10s, _ => false)
     heard = reply.bytes().utf8_lossy()
     frame_count = heard.count("end\n")
-    expect heard == counting_frames(frame_count, 1024) + "error too_slow\n"
+    expect heard == collection_reports(frame_count, 1024) + "error too_slow\n"
     expect frame_count >= 60 and reply.is_closed()  // An outbox holds 60 of these frames.
   })
 }
@@ -902,9 +896,10 @@ fn outline_until(last_frame: Int, socket: net.Conn) -> List<Text> {
   }
 }
 
+// Sends counting frames from frame 1, with a gap after each.
 fn play_counting_frames(frame_count: Int, gap: Duration, game: net.Conn) {
   for n in 1..=frame_count {
-    game.add("write 0x2000 {n.hex(2)}\nframe {n}\n")
+    game.add(counting_frame(n))
     if gap > 0s { _ = tasks.sleep(gap) }
   }
 }

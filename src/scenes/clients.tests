@@ -49,3 +49,19 @@ pub fn plain_client(lines: Str, reply: Str) -> net.Conn {
   expect (socket.next() else []) == reply.bytes
   socket
 }
+
+// What the emulator sends for one frame of a game that keeps its frame's number at 0x2000.
+pub fn counting_frame(number: Int) -> Text {
+  "write 0x2000 {(number % 256).hex(2)}\nframe {number}\n"
+}
+
+// That game's first frames, from frame 0.
+pub fn counting_frames(frame_count: Size) -> Text {
+  List.filled_by(frame_count, number => counting_frame(number)).join("")
+}
+
+// What a tool is told of those frames, if it has one watch of this many items at 0x2000.
+pub fn counting_reports(frame_count: Size, name: Str, item_count: Int = 1) -> Text {
+  zeros = " 0".repeat(item_count - 1)
+  List.filled_by(frame_count, n => "frame {n}\nvalue {name} {n % 256}{zeros}\nend\n").join("")
+}
