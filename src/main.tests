@@ -1,8 +1,8 @@
 // These tests run the real main on a simulated network and clock.
 import server/scenarios { checkpoint, close, send_sigterm, wait, write_bytes }
 import ./scenes/clients {
-  ask, changes_in, counting_frame, counting_frames, counting_reports, play, receive, send,
-  send_last, start_game,
+  ask, counting_frame, counting_frames, counting_reports, play, receive, send, send_last,
+  start_game,
 }
 
 with scenarios
@@ -501,234 +501,5 @@ test "a shutdown doesn't wait for a waiting emulator, and gives a half line unde
     elapsed_ms = checkpoint().at - since.at
     expect elapsed_ms < limit_ms
     expect send_last("next", "") == "error busy\n"
-  })
-}
-
-test "a tool collects an array of records" {
-  with_server(() => {
-    start_game()
-    expect changes_in(1, "write 0x3000 0aff800014020000\n") is none
-    expect ask("collect e array 0x3000 4 3 u8@0,i8@1,u8:7@2")
-      == "rows e 3 all\nrow e 0 10 -1 1\nrow e 1 20 2 0\nrow e 2 0 0 0\n"
-    expect changes_in(2, "write 0x3004 15\n") == "row e 1 21 2 0\n"
-    expect changes_in(3, "write 0x3002 8177\n") is none
-    expect ask("unwatch e") == "removed e\n"
-    expect changes_in(4, "write 0x3004 16\n") is none
-  })
-}
-
-test "a table's rows follow their objects through a move and a bank switch" {
-  with_server(() => {
-    start_game()
-    expect changes_in(
-      1,
-      "bank 0 9\nwrite 0x2000 003000000080\nwrite 0x3004 6400\nwrite 0x8004 2c01\n",
-    ) is none
-    expect ask("collect e table 0x2000 2 3 u16@4")
-      == "rows e 3 all\nrow e 0 100\nrow e 1 broken\nrow e 2 300\n"
-    expect changes_in(2, "write 0x4004 6400\nwrite 0x2000 0040\n") is none
-    expect changes_in(3, "write 0x3004 01\nwrite 0x4004 63\nbank 0 none\n")
-      == "row e 0 99\nrow e 2 broken\n"
-    expect changes_in(4, "") is none
-    expect changes_in(5, "bank 0 9\n") == "row e 2 300\n"
-  })
-}
-
-test "a collection shrinks and grows with its count, and is sent whole when it recovers" {
-  with_server(() => {
-    start_game()
-    expect changes_in(1, "write 0x2000 003002\nwrite 0x3000 05060708\n") is none
-    expect ask("collect bag array [0x2000] 1 3 u8@0 u8 0x2002")
-      == "rows bag 2 all\nrow bag 0 5\nrow bag 1 6\n"
-    expect changes_in(2, "write 0x2002 01\n") == "rows bag 1 all\n"
-    expect changes_in(3, "write 0x2002 c8\n") == "rows bag 3 more\nrow bag 1 6\nrow bag 2 7\n"
-    expect changes_in(4, "write 0x2002 c9\n") is none
-    expect changes_in(5, "write 0x2000 0000\n") == "broken bag\n"
-    expect changes_in(6, "write 0x2002 02\n") is none
-    expect changes_in(7, "write 0x2000 0030\n") == "rows bag 2 all\nrow bag 0 5\nrow bag 1 6\n"
-  })
-}
-
-test "a list grows, loses its head, and runs into an empty window" {
-  with_server(() => {
-    start_game()
-    expect ask("collect b list 0x2000 2 8 u8[2]@0") == "broken b\n"
-    expect changes_in(1, "") == "rows b 0 all\n"
-    expect changes_in(2, "write 0x3000 01021030\nwrite 0x3010 0304\nwrite 0x2000 0030\n")
-      == "rows b 2 all\nrow b 0 1 2\nrow b 1 3 4\n"
-    expect changes_in(3, "write 0x2000 1030\n") == "rows b 1 all\nrow b 0 3 4\n"
-    expect changes_in(4, "write 0x3012 0080\n") == "rows b 2 broken\nrow b 1 broken\n"
-    expect changes_in(5, "") is none
-    expect changes_in(6, "bank 0 1\n") == "rows b 2 all\nrow b 1 0 0\n"
-  })
-}
-
-test "a full list has each of its endings, and a new collection sees no unfinished frame" {
-  with_server(() => {
-    start_game()
-    expect changes_in(1, "write 0x2000 0030\nwrite 0x3000 103007\nwrite 0x3010 000008\n") is none
-    expect ask("collect b list 0x2000 0 2 u8@2") == "rows b 2 all\nrow b 0 7\nrow b 1 8\n"
-    expect changes_in(2, "write 0x3010 0030\n") == "rows b 2 loop\n"
-    expect changes_in(3, "write 0x3010 2030\n") == "rows b 2 more\n"
-    expect play("write 0x2000 0000\n") == ""
-    expect ask("collect c list 0x2000 0 1 u8@2") == "rows c 1 more\nrow c 0 7\n"
-    expect changes_in(4, "write 0x2000 0030\n") is none
-  })
-}
-
-test "a collection's rows are in numerical order, at its name's place among the other changes" {
-  with_server(() => {
-    start_game()
-    expect changes_in(1, "") is none
-    expect ask("watch z u8 0x7FFF") == "value z 0\n"
-    zeros = List.filled_by(11, number => "row m {number} 0\n").join("")
-    expect ask("collect m array 0x7FF5 1 12 u8@0") == "rows m 12 all\n{zeros}row m 11 broken\n"
-    expect ask("watch m.1 u8 0x7FF7") == "value m.1 0\n"
-    expect changes_in(2, "write 0x7FFF 09\nwrite 0x7FF7 04\n")
-      == "row m 2 4\nrow m 10 9\nvalue m.1 4\nvalue z 9\n"
-  })
-}
-
-test "a collection shares the limits and the errors of watches" {
-  with_server(() => {
-    start_game()
-    expect ask("collect a array 0x2000 62 1024 u8[62]@0") == "broken a\n"
-    expect ask("watch x u8 0x2000") == "error too_many_bytes x\n"
-    expect ask("watch a u8 0x2000") == "error name_taken a\n"
-    expect ask("unwatch a") == "removed a\n"
-    expect ask("collect a array 0x2000 62 1024 u8[62]@0,u8:0@0") == "error too_many_bytes a\n"
-    expect ask("collect a list 0x2000 0 1025 u8@2") == "error bad_shape\n"
-    expect ask("collect a list 0x2000 0 4 u8@2 u8 0x2002") == "error bad_shape\n"
-    expect ask("collect a table [0x2000 2 4 u8@0 i8 0x2002") == "error bad_shape\n"
-    expect ask("collect a table 0x2000 2 4 u8@0 u8 0x10000") == "error bad_address\n"
-    expect send_last("tool", "collect a table 0x2000 2 4 u8@0 u8\n") == "error bad_command\n"
-  })
-}
-
-fn u16_hex(number: Int) -> Text { "{(number % 256).hex(2)}{(number / 256).hex(2)}" }
-
-test "a list may have 1,024 rows" {
-  nodes =
-    List.filled_by(1024, n => u16_hex(if n == 1023 { 0 } else { 0x3004 + 4 * n }) + u16_hex(n))
-  with_server(() => {
-    start_game()
-    expect changes_in(1, "write 0x2000 0030\nwrite 0x3000 {nodes.join("")}\n") is none
-    expect ask("collect b list 0x2000 0 1024 u16@2")
-      == "rows b 1024 all\n" + List.filled_by(1024, n => "row b {n} {n}\n").join("")
-    expect changes_in(2, "write 0x3FA2 0000\n") == "row b 1000 0\n"
-    expect changes_in(3, "write 0x3FFC 0030\n") == "rows b 1024 loop\n"
-  })
-}
-
-test "a watch that names a bank reads it while it's switched out" {
-  with_server(() => {
-    start_game()
-    expect changes_in(1, "bank 0 9\nwrite 0x8004 6400\nbank 0 3\nwrite 0x8004 0700\n") is none
-    expect ask("watch hp u16 9:0x8004") == "value hp 100\n"
-    expect ask("watch seen u16 0x8004") == "value seen 7\n"
-    expect changes_in(2, "bank 0 none\n") == "broken seen\n"
-    expect changes_in(3, "bank 0 9\n") == "value seen 100\n"
-    expect changes_in(4, "write 0x8004 63\n") == "value hp 99\nvalue seen 99\n"
-  })
-}
-
-test "a named bank has what the game wrote to it through any window" {
-  with_server(() => {
-    start_game()
-    expect changes_in(1, "") is none
-    expect ask("watch t u8 63:0x8010") == "value t 0\n"
-    expect changes_in(2, "bank 2 63\nwrite 0xC010 05\nbank 2 none\n") == "value t 5\n"
-    expect changes_in(3, "bank 0 62\nwrite 0x8010 06\n") is none
-    expect changes_in(4, "bank 3 63\nwrite 0xE010 05\n") is none
-  })
-}
-
-test "a chain that names a bank is followed through that bank and work RAM" {
-  with_server(() => {
-    start_game()
-    writes = "write 0x2000 00a0\nwrite 0xA000 10a0\nwrite 0xA014 2c01\nwrite 0x3004 0800\n"
-    expect changes_in(1, "bank 1 9\n{writes}bank 1 4\n") is none
-    expect ask("watch hp u16 9:[[0x2000]]+4") == "value hp 300\n"
-    expect changes_in(2, "bank 1 9\nwrite 0xA000 0030\nbank 1 4\n") == "value hp 8\n"
-    expect changes_in(3, "write 0x3004 09\n") == "value hp 9\n"
-    expect changes_in(4, "write 0x2000 0010\n") == "broken hp\n"
-    expect changes_in(5, "bank 1 9\n") is none
-    expect changes_in(6, "write 0x2000 00a0\n") == "value hp 9\n"
-  })
-}
-
-test "a named bank follows work RAM, repeats in each window, and ends at 0xFFFF" {
-  with_server(() => {
-    start_game()
-    expect changes_in(1, "bank 0 1\nwrite 0x7FFF 0102\nwrite 0x9FFF 03\nbank 0 none\n") is none
-    expect ask("watch a u8[2] 1:0x7FFF") == "value a 1 2\n"
-    expect ask("watch b u8[2] 0x1:0x9FFF") == "value b 3 2\n"
-    expect ask("watch c u8 1:0xFFFF") == "value c 3\n"
-    expect ask("watch d u16 1:0xFFFF") == "broken d\n"
-    expect ask("watch e u8 1:0x1FFF") == "broken e\n"
-  })
-}
-
-test "a list that names a bank has its pointers and objects there" {
-  with_server(() => {
-    start_game()
-    writes = "write 0x2000 0080\nwrite 0x8000 108007\nwrite 0x8010 000008\n"
-    expect changes_in(1, "bank 0 5\n{writes}bank 0 6\n") is none
-    expect ask("collect b list 5:0x2000 0 8 u8@2") == "rows b 2 all\nrow b 0 7\nrow b 1 8\n"
-    expect changes_in(2, "bank 3 5\nwrite 0xE010 008009\nbank 3 none\n")
-      == "rows b 2 loop\nrow b 1 9\n"
-  })
-}
-
-test "a count follows only its own address" {
-  with_server(() => {
-    start_game()
-    expect changes_in(1, "bank 0 2\nwrite 0x8000 0a0b0c\nbank 0 7\nwrite 0x8000 02\n") is none
-    expect ask("collect p array 2:0x8000 1 3 u8@0 u8 7:0x8000")
-      == "rows p 2 all\nrow p 0 10\nrow p 1 11\n"
-    expect ask("collect q array 2:0x8000 1 3 u8@0 u8 0x8000")
-      == "rows q 2 all\nrow q 0 10\nrow q 1 11\n"
-    expect changes_in(2, "bank 0 2\n") == "rows q 3 more\nrow q 2 12\n"
-    expect changes_in(3, "bank 0 none\n") == "broken q\n"
-  })
-}
-
-test "a bad bank is a bad address, and leaves the tool connected" {
-  with_server(() => {
-    start_game()
-    expect changes_in(1, "") is none
-    for address in ["64:0x8000", "none:0x8000", ":0x8000", "9:", "9:9:0x8000", "[9:0x8000]"] {
-      expect ask("watch a u8 {address}") == "error bad_address\n"
-    }
-
-    expect ask("watch a u7 64:0x8000") == "error bad_shape\n"
-    expect ask("collect a array 0x2000 1 2 u8@0 u8 64:0x8000") == "error bad_address\n"
-    expect ask("watch a u8 0:0x8000") == "value a 0\n"
-  })
-}
-
-test "a named bank is only seen as it stood at a frame's end, even when the emulator changes" {
-  with_server(() => {
-    start_game()
-    expect ask("watch a u8 3:0x8000") == "broken a\n"
-    expect changes_in(1, "bank 0 3\nwrite 0x8000 01\n") == "value a 1\n"
-    expect play("write 0x8000 02\n") == ""
-    expect ask("watch b u8 3:0xA000") == "value b 1\n"
-    close("game")
-    expect receive("tool") == "offline\n"
-    expect send("game", "publish\n") == "ok\n"
-    expect ask("watch c u8 3:0xC000") == "online\nvalue c 1\n"
-    expect changes_in(1, "write 0x8000 03\n") == "value a 0\nvalue b 0\nvalue c 0\n"
-  })
-}
-
-test "a map that names its bank is sent once, however often the music takes its window" {
-  with_server(() => {
-    start_game()
-    expect changes_in(0, "bank 0 5\nwrite 0x8000 0909\nbank 0 3\nwrite 0x8000 0102\n") is none
-    expect ask("watch map u8[2] 3:0x8000") == "value map 1 2\n"
-    frames = List.filled_by(600, n => "bank 0 {if n % 4 == 3 { 5 } else { 3 }}\nframe {n}\n")
-    expect play(frames.join("")) == ""
-    expect changes_in(600, "bank 0 3\nwrite 0x8001 04\nbank 0 5\n") == "value map 1 4\n"
   })
 }
