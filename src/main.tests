@@ -1,7 +1,7 @@
 // A scene runs the real main on a simulated network and clock. These are about how connections
 // begin and end, and scenes/ has the others, by subject.
 import server/scenarios { checkpoint, close, send_sigterm, wait, write_bytes }
-import ./scenes/clients { ask, play, receive, send, send_last, start_game }
+import ./scenes/clients { ask, play, read_to_end, receive, send, send_last, start_game }
 
 with scenarios
 
@@ -93,6 +93,18 @@ test "however a tool's connection ends, it frees its own place and no other" {
     expect send("late", "subscribe\n") == "online\n"
     expect send_last("extra", "subscribe\n") == "error full\n"
     expect play("frame 1\n") == "frame 1\nvalue x 0\nend\n"
+  })
+}
+
+test "a tool that shuts down its sending side gets the replies to its whole lines, and is closed" {
+  with_server(() => {
+    start_game("write 0x2000 07\nframe 0\n")
+    leaving = net.connect("127.0.0.1", scenarios.port)
+    leaving.add("subscribe\nwatch x u8 0x2000\nunwatch x\nunwatch x")
+    Net.shutdown(leaving)
+    start = Clock.monotonic()
+    expect read_to_end(leaving) == "online\nvalue x 7\nremoved x\n"
+    expect Clock.monotonic() - start < 1s
   })
 }
 

@@ -50,6 +50,12 @@ pub fn plain_client(lines: Str, reply: Str) -> net.Conn {
   socket
 }
 
+pub fn read_to_end(socket: net.Conn) -> Text {
+  var heard = ""
+  while socket.next() is some(bytes) { heard.add(bytes.utf8_lossy()) }
+  heard
+}
+
 // What the emulator sends for one frame of a game that keeps its frame's number at 0x2000.
 pub fn counting_frame(number: Int) -> Text {
   "write 0x2000 {(number % 256).hex(2)}\nframe {number}\n"

@@ -163,6 +163,19 @@ test "a waiting emulator may send more than its socket holds, and shut down its 
   })
 }
 
+test "a waiting emulator that has hung up is still let in, and then leaves" {
+  with_server(() => {
+    start_game("frame 0\n")
+    expect ask("watch x u8 0x2000") == "value x 0\n"
+    _ = write_bytes("next", "publish\nwrite 0x2000 09\nframe 9\n", 0s)
+    close("next")
+    wait(1s)
+    close("game")
+    expect receive("tool") == "offline\nonline\nframe 9\nvalue x 9\nend\noffline\n"
+    expect send("third", "publish\n") == "ok\n"
+  })
+}
+
 test "emulators take turns, and one is refused only after 5 s with no free place" (visits: Visits) {
   with_server(() => {
     expect send("tool", "subscribe\nwatch hp u16 0x2000\n") == "offline\nbroken hp\n"

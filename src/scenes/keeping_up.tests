@@ -5,7 +5,8 @@ import server/listener
 import server/scenarios { wait, write_bytes_until }
 import ../main { with_server }
 import ./clients {
-  ask, counting_frame, counting_frames, counting_reports, plain_client, play, send, start_game,
+  ask, counting_frame, counting_frames, counting_reports, plain_client, play, read_to_end, send,
+  start_game,
 }
 
 with scenarios
@@ -55,11 +56,18 @@ fn collection_reports(frame_count: Size, size: Size) -> Text {
   for n in 0..frame_count {
     text.add("frame {n}\n")
     if n == 0 { text.add("rows e {size} all\n") }
-    for row in 0..size { text.add("row e {row} {n}\n") }
-    text.add("end\n")
+    text.add("{row_lines("e", size, n)}end\n")
   }
 
   text
+}
+
+fn row_lines(name: Str, size: Size, value: Int) -> Text {
+  List.filled_by(size, row => "row {name} {row} {value}\n").join("")
+}
+
+fn expect_to_hear(edit tool: listener.Connection, text: Str) {
+  expect tool.read_exact(text.size) == text.bytes
 }
 
 // Sends a `watch` every 10 s, and returns whether the hub still had its socket open for the last.
@@ -71,12 +79,6 @@ fn request_for(time: Duration, socket: net.Conn) -> Bool {
 
   wait(10ms)  // A write to a closed socket only makes the next one fail.
   Net.write(socket, "watch x u8 0x2000\n") is :sent
-}
-
-fn read_to_end(socket: net.Conn) -> Text {
-  var heard = ""
-  while socket.next() is some(bytes) { heard.add(bytes.utf8_lossy()) }
-  heard
 }
 
 // Reads as fast as it can until it has this frame, and returns the frames' numbers and any error.
@@ -142,6 +144,32 @@ test "a tool that reads slowly is dropped, and delays the others only while it m
       () => play_counting_frames(frame_count, 17ms, game),
     )
     expect is_dropped and delay < limit
+  })
+}
+
+test "a tool that has caught up is waited for again" {
+  names = List.filled_by(21, number => number.zero_pad(64))
+  with_server(() => {
+    game = plain_client("publish\nframe 0\n", "ok\n")
+    socket = plain_client("subscribe\n", "online\n")
+    var tool = listener.wrap_outgoing(socket.id(), 60s)
+    for name in names {
+      tool.send("collect {name} array 0x2000 0 1024 u8@0\n")
+      expect_to_hear(edit tool, "rows {name} 1024 all\n{row_lines(name, 1024, 0)}")
+    }
+
+    for (first, last, delay) in [(1, 2, 2s), (3, 22, 0s)] {
+      game.add(List.filled_by(last - first + 1, at => counting_frame(first + at)).join(""))
+      _ = tasks.sleep(delay)
+      for n in first..=last {
+        rows = names.map(name => row_lines(name, 1024, n)).join("")
+        expect_to_hear(edit tool, "frame {n}\n{rows}end\n")
+      }
+
+      wait(1s)
+    }
+
+    expect Net.peek(socket) is :quiet
   })
 }
 

@@ -2,7 +2,7 @@
 import tasks
 import server/scenarios { close }
 import ../main { with_server }
-import ./clients { ask, counting_frame, play, receive, send, send_last, start_game }
+import ./clients { ask, changes_in, counting_frame, play, receive, send, send_last, start_game }
 
 with scenarios
 
@@ -81,5 +81,64 @@ test "tools that join while frames arrive each see every frame after their first
     for client in 1..4 {
       expect possible.has(heard[client] + receive("tool-{client}"))
     }
+  })
+}
+
+test "frame numbers are passed on as they are, even when they repeat or go back" {
+  with_server(() => {
+    start_game("frame 0\n")
+    expect ask("watch x u8 0x2000") == "value x 0\n"
+    expect play(
+      "write 0x2000 01\nframe 0x10\nwrite 0x2000 02\nframe 16\nwrite 0x2000 01\nframe 3\n"
+    ) == "frame 16\nvalue x 1\nend\nframe 16\nvalue x 2\nend\nframe 3\nvalue x 1\nend\n"
+  })
+}
+
+test "a frame's changes come in the byte order of their names" {
+  with_server(() => {
+    start_game("frame 0\n")
+    for name in ["a", "_", "B", "9", "10", ".", "-"] {
+      expect ask("watch {name} u8 0x2000") == "value {name} 0\n"
+    }
+
+    expect changes_in(1, "write 0x2000 05\n")
+      == ["-", ".", "10", "9", "B", "_", "a"].map(name => "value {name} 5\n").join("")
+  })
+}
+
+test "the other watches still follow their own bytes once the oldest has been removed" {
+  with_server(() => {
+    start_game("write 0x2000 0030\nframe 0\n")
+    expect ask("watch a u8 0x2100\nwatch b u8 0x2200\nwatch c u8 [0x2000]")
+      == "value a 0\nvalue b 0\nvalue c 0\n"
+    expect ask("unwatch a\nwatch d u8 0x2100") == "removed a\nvalue d 0\n"
+    expect changes_in(1, "write 0x3000 01\n") == "value c 1\n"
+    expect changes_in(2, "write 0x2000 0040\nwrite 0x2100 02\n") == "value c 0\nvalue d 2\n"
+    expect changes_in(3, "write 0x3000 09\n") is none
+    expect changes_in(4, "write 0x4000 04\n") == "value c 4\n"
+  })
+}
+
+test "a change at or beside a page's last byte reaches just the watches that read it" {
+  with_server(() => {
+    start_game("frame 0\n")
+    expect ask("watch a u8 0x20FE\nwatch b u8 0x20FF\nwatch c u16 0x20FF\nwatch d u8 0x2100")
+      == "value a 0\nvalue b 0\nvalue c 0\nvalue d 0\n"
+    expect changes_in(1, "write 0x20FF 01\n") == "value b 1\nvalue c 1\n"
+    expect changes_in(2, "write 0x2100 02\n") == "value c 513\nvalue d 2\n"
+    expect changes_in(3, "write 0x20FE 0301\n") == "value a 3\n"
+  })
+}
+
+test "a tool that's at both of its limits is given the first reason that applies" {
+  with_server(() => {
+    start_game("frame 0\n")
+    expect send("tool", List.filled_by(1024, n => "watch w{n} u8[64] 0\n").join(""))
+      == List.filled_by(1024, n => "broken w{n}\n").join("")
+    expect ask("watch w0 u8 0x2000") == "error name_taken w0\n"
+    expect ask("watch x u8 0x2000") == "error too_many_watches x\n"
+    expect ask("unwatch w0") == "removed w0\n"
+    expect ask("watch x u8[65] 0") == "error too_many_bytes x\n"
+    expect ask("watch x u8[64] 0") == "broken x\n"
   })
 }
