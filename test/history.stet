@@ -2,7 +2,7 @@
 import exec
 import io
 import server/listener { Connection }
-import ./rig { Client, connect, hear, max_line_size, u16_hex }
+import ./rig { connect, max_line_size }
 
 fn main() {
   if not io.exists("/proc/self/status") {
@@ -17,7 +17,8 @@ fn main() {
 fn removed_watches() {
   hub = rig.start("4G")
   var game = connect("publish", "ok")
-  var tools = join_after(edit game.connection, "frame 0\n", 3)
+  rig.play(edit game.connection, [0])
+  var tools = List.filled_by(3, _ => connect("subscribe", "online"))
   fields = List.filled_by(16, n => "u8@{256 * n}").join(",")
   for edit tool in tools {
     watch_banks(edit tool.connection, 64)
@@ -35,7 +36,8 @@ fn removed_watches() {
 fn moved_watches() {
   hub = rig.start("4G")
   var game = connect("publish", "ok")
-  var tools = join_after(edit game.connection, "write 0x2000 0021\nframe 0\n", 63)
+  rig.play(edit game.connection, [0x2100])
+  var tools = List.filled_by(63, _ => connect("subscribe", "online"))
   for edit tool in tools {
     request(edit tool.connection, ["collect ram array 0x2000 256 96 u8@0"], 97)
     watch_banks(edit tool.connection, 8)
@@ -46,22 +48,9 @@ fn moved_watches() {
     )
   }
 
-  var witness = connect("subscribe", "online")
-  request(edit witness.connection, ["watch pointer u16 0x2000"], 1)
-  for frame in 1..=127 {
-    pointer = 0x2100 + 256 * frame
-    game.connection.send("write 0x2000 {u16_hex(pointer)}\nframe {frame}\n")
-    hear(edit witness.connection, ["frame {frame}", "value pointer {pointer}", "end"])
-  }
-
+  rig.play(edit game.connection, List.filled_by(127, move => 0x2200 + 256 * move))
   expect_under(100, hub)
   rig.stop(hub)
-}
-
-// Plays a first frame, and returns tools that joined once the hub had seen it.
-fn join_after(edit game: Connection, frame: Str, tool_count: Size) -> List<Client> {
-  rig.play_first_frame(edit game, frame)
-  List.filled_by(tool_count, _ => connect("subscribe", "online"))
 }
 
 // Keeps one watch on every page of the first banks.

@@ -1,6 +1,6 @@
 // Checks that the built hub drops no tool that reads as fast as it can, however large its frames.
 import tasks
-import ./rig { Client, connect, hear, hear_whole }
+import ./rig { Client, connect, counting_frame, hear, hear_whole }
 
 const names: List<Text> = List.filled_by(21, number => number.zero_pad(64))
 
@@ -12,10 +12,10 @@ fn main() {
 fn burst() {
   hub = rig.start("4G")
   var game = connect("publish", "ok")
-  rig.play_first_frame(edit game.connection, "frame 0\n")
+  rig.play(edit game.connection, [0])
   var tool = heavy_tool()
   reports = List.filled_by(10, at => report_of(at + 1))
-  game.connection.send(List.filled_by(10, at => frame_lines(at + 1)).join(""))
+  game.connection.send(List.filled_by(10, at => counting_frame(at + 1)).join(""))
   for report in reports { hear_whole(edit tool.connection, report) }
   tool.connection.send("unwatch x\n")
   hear(edit tool.connection, ["error no_such_watch x"])
@@ -25,7 +25,7 @@ fn burst() {
 fn eight_readers_and_one_that_stalls() {
   hub = rig.start("4G")
   var game = connect("publish", "ok")
-  rig.play_first_frame(edit game.connection, "frame 0\n")
+  rig.play(edit game.connection, [0])
   var readers = List.filled_by(8, _ => heavy_tool()), stalled = heavy_tool()
   reports = List.filled_by(100, at => report_of(at + 1))
   _ = tasks.all(
@@ -34,7 +34,7 @@ fn eight_readers_and_one_that_stalls() {
     }),
     () => {
       for frame in 1..=100 {
-        game.socket.add(frame_lines(frame))
+        game.socket.add(counting_frame(frame))
         _ = tasks.sleep(1s / 60)
       }
     },
@@ -63,8 +63,6 @@ fn heavy_tool() -> Client {
 
   tool
 }
-
-fn frame_lines(number: Int) -> Text { "write 0x2000 {number.hex(2)}\nframe {number}\n" }
 
 fn report_of(frame: Int) -> Text {
   "frame {frame}\n{names.map(name => rows_of(name, frame)).join("")}end\n"

@@ -61,14 +61,18 @@ pub fn take_every_place() -> List<Client> {
   tools
 }
 
-// Sends a game's first frame, and returns once the hub has seen it. That takes one of its places,
-// which is free again by then.
-pub fn play_first_frame(edit game: Connection, lines: Str) {
+// Plays a frame for each number, which it writes at 0x2000, and returns once the hub has seen them
+// all. The frames count from 0, and each has to change what's there. A witness takes one of the
+// hub's places meanwhile.
+pub fn play(edit game: Connection, numbers: [Int]) {
   var witness = connect("subscribe", "online")
-  witness.connection.send("watch x u8 0x7FFF\n")
-  hear(edit witness.connection, ["broken x"])
-  game.send(lines)
-  hear(edit witness.connection, ["frame 0", "value x 0", "end"])
+  witness.connection.send("watch x u16 0x2000\n")
+  _ = witness.connection.read_line(max_line_size)
+  for frame, number in numbers {
+    game.send("write 0x2000 {u16_hex(number)}\nframe {frame}\n")
+    hear(edit witness.connection, ["frame {frame}", "value x {number}", "end"])
+  }
+
   leave(witness)
 }
 
@@ -85,8 +89,6 @@ pub fn hear(edit connection: Connection, lines: [Str]) {
   }
 }
 
-pub fn u16_hex(number: Int) -> Text { "{(number % 256).hex(2)}{(number / 256).hex(2)}" }
-
 // Like `hear`, for text that's too long to take a line at a time and keep up with the hub.
 pub fn hear_whole(edit connection: Connection, expected: Str) {
   var rest = expected.bytes
@@ -96,4 +98,16 @@ pub fn hear_whole(edit connection: Connection, expected: Str) {
       panic("got {piece.first_items(200).utf8_lossy()} for {rest.first_items(200).utf8_lossy()}")
     }
   }
+}
+
+pub fn u16_hex(number: Int) -> Text { "{(number % 256).hex(2)}{(number / 256).hex(2)}" }
+
+// What the emulator sends for one frame of a game that keeps its frame's number at 0x2000.
+pub fn counting_frame(number: Int) -> Text {
+  "write 0x2000 {(number % 256).hex(2)}\nframe {number}\n"
+}
+
+// That game's first frames, from frame 0.
+pub fn counting_frames(frame_count: Size) -> Text {
+  List.filled_by(frame_count, number => counting_frame(number)).join("")
 }

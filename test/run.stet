@@ -3,7 +3,7 @@ import exec
 import net
 import tasks
 import server/listener { Connection }
-import ./rig { Client, connect, hear, max_line_size, timeout, u16_hex }
+import ./rig { Client, connect, counting_frames, hear, max_line_size, timeout, u16_hex }
 
 const tool_count = 64
 const watch_count = 1024
@@ -40,7 +40,7 @@ fn relay_of_emulators() {
   hear(edit tool.connection, ["broken count"])
   for _ in 0..10 {
     var game = connect("publish", "ok")
-    for n in 0..20 { game.connection.send("write 0x2000 {n.hex(2)}\nframe {n}\n") }
+    game.connection.send(counting_frames(20))
     game.connection.flush()
     Net.shutdown(game.socket)
     if game.socket.next() is not none { panic("the hub answered a frame") }
@@ -65,7 +65,7 @@ fn quick_restarts() {
   hear(edit tool.connection, ["value map 19{zeros}"])
   for _ in 0..10 {
     var game = connect("publish", "ok")
-    game.socket.add(List.filled_by(60, n => "write 0x2000 {n.hex(2)}\nframe {n}\n").join(""))
+    game.socket.add(counting_frames(60))
   }
 
   for _ in 0..10 {
@@ -84,7 +84,7 @@ fn eager_emulator() {
   tool.connection.send("watch map u8[0x4000] 0x2000\n")
   _ = tool.connection.read_line(max_line_size)
   game = net.connect("127.0.0.1", rig.port())
-  game.add("publish\n" + List.filled_by(60, n => "write 0x2000 {n.hex(2)}\nframe {n}\n").join(""))
+  game.add("publish\n" + counting_frames(60))
   hear(edit tool.connection, ["online", "frame 0"])
   if Net.peek(game) is not :has_input { panic("a frame came before the emulator's ok") }
   Net.shutdown(game)
@@ -101,7 +101,7 @@ fn burst_of_frames(game: net.Conn) {
   hear(edit stalled.connection, ["value ram 59{" 0".repeat(0x5FFF)}"])
 
   started = Clock.monotonic()
-  frames = List.filled_by(frame_count, n => "write 0x2000 {(n % 256).hex(2)}\nframe {n}\n").join("")
+  frames = counting_frames(frame_count)
   _ = tasks.all(
     () => {
       for n in 0..frame_count {
@@ -127,7 +127,7 @@ fn dismissed_tool(edit game: Connection, dismissal: Dismissal) {
   var tool = connect("subscribe", "online")
   tool.connection.send("watch ram u8[0x6000] 0x2000\n")
   _ = tool.connection.read_line(max_line_size)
-  play(edit game, dismissal.frames_played)
+  rig.play(edit game, List.filled_by(dismissal.frames_played, frame => frame))
   match dismissal {
     :too_slow => {}
     :bad_command => tool.connection.send("wacth\n")
@@ -150,17 +150,6 @@ fn dismissed_tool(edit game: Connection, dismissal: Dismissal) {
     if line != "frame {heard}" { panic("expected frame {heard}, but got {line}") }
     hear(edit tool.connection, ["value ram {heard}{zeros}", "end"])
     heard += 1
-  }
-}
-
-// Counts up from zero at 0x2000, a frame at a time, and returns once the hub has seen them all.
-fn play(edit game: Connection, frame_count: Int) {
-  var witness = connect("subscribe", "online")
-  witness.connection.send("watch count u8 0x2000\n")
-  _ = witness.connection.read_line(max_line_size)
-  for n in 0..frame_count {
-    game.send("write 0x2000 {n.hex(2)}\nframe {n}\n")
-    hear(edit witness.connection, ["frame {n}", "value count {n}", "end"])
   }
 }
 
