@@ -1,40 +1,41 @@
-// Runs the built hub over real sockets, with the most that its limits allow.
+// Runs the built hub over real sockets, with the most that its limits allow. Each scenario has a
+// hub of its own, so any of them can run alone.
 import exec
 import net
 import tasks
 import server/listener { Connection }
-import ./rig { Client, connect, counting_frames, hear, max_line_size, timeout, u16_hex }
+import ./rig {
+  Client, connect, counting_frames, hear, max_line_size, take_every_place, timeout, u16_hex,
+}
 
 const tool_count = 64
 const watch_count = 1024
 
 fn main() {
-  hub = rig.start("4G")
   second_hub()
   relay_of_emulators()
   quick_restarts()
   eager_emulator()
-
-  var game = connect("publish", "ok")
-  burst_of_frames(game.socket)
-  for dismissal in Dismissal.all { dismissed_tool(edit game.connection, dismissal) }
-  var tools = List.filled_by(tool_count, _ => connect("subscribe", "online"))
-  longest_lists(edit game.connection, edit tools)
-  every_bank(edit game.connection, edit tools)
-  fullest_hub(edit game.connection, edit tools)
-
-  rig.stop(hub)
+  burst_of_frames()
+  for dismissal in Dismissal.all { dismissed_tool(dismissal) }
+  longest_lists()
+  every_bank()
+  fullest_hub()
 }
 
 fn second_hub() {
+  hub = rig.start("4G")
   if exec.run(rig.command(), timeout: timeout).code() != 1 {
     panic("a hub that can't listen didn't fail")
   }
+
+  rig.stop(hub)
 }
 
 // An emulator that ends its side and waits for the hub's end loses no frame, and the next is let
 // in.
 fn relay_of_emulators() {
+  hub = rig.start("4G")
   var tool = connect("subscribe", "offline")
   tool.connection.send("watch count u8 0x2000\n")
   hear(edit tool.connection, ["broken count"])
@@ -54,15 +55,18 @@ fn relay_of_emulators() {
 
     hear(edit tool.connection, ["offline"])
   }
+
+  rig.stop(hub)
 }
 
 // An emulator that closes and reconnects at once is let in, and loses no frame, though the hub is
 // still working through them when it comes back.
 fn quick_restarts() {
+  hub = rig.start("4G")
   zeros = " 0".repeat(1023)
   var tool = connect("subscribe", "offline")
   tool.connection.send("watch map u8[1024] 0x2000\n")
-  hear(edit tool.connection, ["value map 19{zeros}"])
+  hear(edit tool.connection, ["broken map"])
   for _ in 0..10 {
     var game = connect("publish", "ok")
     game.socket.add(counting_frames(60))
@@ -76,29 +80,37 @@ fn quick_restarts() {
 
     hear(edit tool.connection, ["offline"])
   }
+
+  tool.connection.send("watch timer u8 0x2000\n")
+  hear(edit tool.connection, ["value timer 59"])  // The last emulator's last frame still stands.
+  rig.stop(hub)
 }
 
 // An emulator's `ok` doesn't wait while the hub works through the frames that came with `publish`.
 fn eager_emulator() {
+  hub = rig.start("4G")
   var tool = connect("subscribe", "offline")
   tool.connection.send("watch map u8[0x4000] 0x2000\n")
-  _ = tool.connection.read_line(max_line_size)
+  hear(edit tool.connection, ["broken map"])
   game = net.connect("127.0.0.1", rig.port())
   game.add("publish\n" + counting_frames(60))
   hear(edit tool.connection, ["online", "frame 0"])
   if Net.peek(game) is not :has_input { panic("a frame came before the emulator's ok") }
   Net.shutdown(game)
   while tool.connection.read_line(max_line_size) != "offline" {}
+  rig.stop(hub)
 }
 
 // A tool that keeps reading gets every frame of a fast-forward, while one that doesn't is dropped.
-fn burst_of_frames(game: net.Conn) {
+fn burst_of_frames() {
+  hub = rig.start("4G")
   frame_count = 5000
+  game = connect("publish", "ok")
   var reader = connect("subscribe", "online"), stalled = connect("subscribe", "online")
   reader.connection.send("watch timer u8 0x2000\n")
-  hear(edit reader.connection, ["value timer 59"])  // The last emulator's last frame still stands.
+  hear(edit reader.connection, ["broken timer"])
   stalled.connection.send("watch ram u8[0x6000] 0x2000\n")
-  hear(edit stalled.connection, ["value ram 59{" 0".repeat(0x5FFF)}"])
+  hear(edit stalled.connection, ["broken ram"])
 
   started = Clock.monotonic()
   frames = counting_frames(frame_count)
@@ -108,10 +120,11 @@ fn burst_of_frames(game: net.Conn) {
         hear(edit reader.connection, ["frame {n}", "value timer {n % 256}", "end"])
       }
     },
-    () => game.add(frames.bytes),
+    () => game.socket.add(frames.bytes),
   )
   Console.print("{frame_count} small frames took {Clock.monotonic() - started}")
   while stalled.connection.read_line(max_line_size) != "error too_slow" {}
+  rig.stop(hub)
 }
 
 // Each error with which the hub ends a tool's connection. An outbox holds 42 of these frames.
@@ -123,11 +136,12 @@ table Dismissal | frames_played: Int | frames_owed: Int {
 
 // A tool that's behind doesn't know yet that it has been dismissed, so it goes on making requests.
 // It still gets whole frames, all that it's owed, and then the reason. Only real sockets show this.
-fn dismissed_tool(edit game: Connection, dismissal: Dismissal) {
-  var tool = connect("subscribe", "online")
+fn dismissed_tool(dismissal: Dismissal) {
+  hub = rig.start("4G")
+  var game = connect("publish", "ok"), tool = connect("subscribe", "online")
   tool.connection.send("watch ram u8[0x6000] 0x2000\n")
-  _ = tool.connection.read_line(max_line_size)
-  rig.play(edit game, List.filled_by(dismissal.frames_played, frame => frame))
+  hear(edit tool.connection, ["broken ram"])
+  rig.play(edit game.connection, List.filled_by(dismissal.frames_played, frame => frame))
   match dismissal {
     :too_slow => {}
     :bad_command => tool.connection.send("wacth\n")
@@ -151,11 +165,22 @@ fn dismissed_tool(edit game: Connection, dismissal: Dismissal) {
     hear(edit tool.connection, ["value ram {heard}{zeros}", "end"])
     heard += 1
   }
+
+  if take_every_place().size != tool_count { panic("a dismissed tool kept its place") }
+  rig.stop(hub)
+}
+
+// Plays a first frame of zeros, and then takes all of the hub's places.
+fn join_every_tool(edit game: Connection) -> List<Client> {
+  rig.play(edit game, [0])
+  List.filled_by(tool_count, _ => connect("subscribe", "online"))
 }
 
 // Every tool has as many of the longest lists as it may. Each frame turns them round, so that every
 // row changes and the last pointer leads back to the first row.
-fn longest_lists(edit game: Connection, edit tools: [Client]) {
+fn longest_lists() {
+  hub = rig.start("4G")
+  var game = connect("publish", "ok"), tools = join_every_tool(edit game.connection)
   names = List.filled_by(21, number => number.zero_pad(64))
   for edit tool in tools {
     for name in names {
@@ -166,9 +191,9 @@ fn longest_lists(edit game: Connection, edit tools: [Client]) {
   }
 
   ring = List.filled_by(1024, n => u16_hex(0x4000 + (n + 1) % 1024 * 4) + u16_hex(n))
-  game.send("write 0x4000 {ring.join("")}\n")
+  game.connection.send("write 0x4000 {ring.join("")}\n")
   for frame in 0..2 {
-    game.send("write 0x2100 {u16_hex(0x4000 + 4 * frame)}\nframe {frame}\n")
+    game.connection.send("write 0x2100 {u16_hex(0x4000 + 4 * frame)}\nframe {frame}\n")
     var expected = "frame {frame}\n"
     for name in names {
       if frame == 0 { expected.add("rows {name} 1024 loop\n") }
@@ -182,11 +207,14 @@ fn longest_lists(edit game: Connection, edit tools: [Client]) {
   }
 
   unwatch_all(edit tools, names)
+  rig.stop(hub)
 }
 
 // Like `fullest_hub`, but each tool follows the longest chains through all 64 banks, which hold
 // different bytes and are all switched out when a frame ends.
-fn every_bank(edit game: Connection, edit tools: [Client]) {
+fn every_bank() {
+  hub = rig.start("4G")
+  var game = connect("publish", "ok"), tools = join_every_tool(edit game.connection)
   names = List.filled_by(watch_count, number => number.zero_pad(64))
   chain = "{"[".repeat(16)}0x3100{"]".repeat(16)}+2"
   for edit tool in tools {
@@ -199,18 +227,18 @@ fn every_bank(edit game: Connection, edit tools: [Client]) {
 
   for frame in 0..2 {
     for bank in 0..64 {
-      game.send("bank 0 {bank}\nwrite 0x8000 {(frame + bank).hex(2).repeat(0x2000)}\n")
+      game.connection.send("bank 0 {bank}\nwrite 0x8000 {(frame + bank).hex(2).repeat(0x2000)}\n")
 
       // The game writes each node through window 0, and points to it through any of the four.
       var node = 0x3100
       for hop in 0..16 {
         next = 0x80FF + hop * 0x200 + frame * 0x80
-        game.send("write {node} {u16_hex(next + hop % 4 * 0x2000)}\n")
+        game.connection.send("write {node} {u16_hex(next + hop % 4 * 0x2000)}\n")
         node = next
       }
     }
 
-    game.send("bank 0 none\nframe {frame}\n")
+    game.connection.send("bank 0 none\nframe {frame}\n")
     var expected = "frame {frame}\n"
     for at, name in names {
       expected.add("value {name}{" {frame + at % 64}".repeat(64)}\n")
@@ -225,6 +253,7 @@ fn every_bank(edit game: Connection, edit tools: [Client]) {
   }
 
   unwatch_all(edit tools, names)
+  rig.stop(hub)
 }
 
 fn unwatch_all(edit tools: [Client], names: [Text]) {
@@ -236,7 +265,9 @@ fn unwatch_all(edit tools: [Client], names: [Text]) {
 
 // Every tool has all the watches and bytes that it may, with the longest names and chains. Each
 // frame rewrites all of the banks, and moves every pointer of every chain.
-fn fullest_hub(edit game: Connection, edit tools: [Client]) {
+fn fullest_hub() {
+  hub = rig.start("4G")
+  var game = connect("publish", "ok"), tools = join_every_tool(edit game.connection)
   names = List.filled_by(watch_count, number => number.zero_pad(64))
   chain = "{"[".repeat(16)}0x3000{"]".repeat(16)}+2"
   for edit tool in tools {
@@ -249,17 +280,19 @@ fn fullest_hub(edit game: Connection, edit tools: [Client]) {
     filling = frame.hex(2).repeat(0x2000)
     window = frame % 2
     start = 0x8000 + window * 0x2000
-    for bank in 0..64 { game.send("bank {window} {bank}\nwrite {start} {filling}\n") }
+    for bank in 0..64 {
+      game.connection.send("bank {window} {bank}\nwrite {start} {filling}\n")
+    }
 
     // Each node of the list lies across two pages, which gives the index the most to do.
     var node = 0x3000
     for hop in 0..16 {
       next = start + 0xFF + hop * 0x200
-      game.send("write {node} {u16_hex(next)}\n")
+      game.connection.send("write {node} {u16_hex(next)}\n")
       node = next
     }
 
-    game.send("frame {frame}\n")
+    game.connection.send("frame {frame}\n")
     items = " {frame}".repeat(64)
     for edit tool in tools {
       hear(edit tool.connection, ["frame {frame}"])
@@ -269,4 +302,6 @@ fn fullest_hub(edit game: Connection, edit tools: [Client]) {
 
     Console.print("the largest frame took {Clock.monotonic() - started}")
   }
+
+  rig.stop(hub)
 }
