@@ -1,8 +1,9 @@
 // Checks that the built hub drops no tool that reads as fast as it can, however large its frames.
 import tasks
+import ./longest
 import ./rig { Client, connect, counting_frame, hear, hear_whole }
 
-const names: List<Text> = List.filled_by(21, number => number.zero_pad(64))
+const names: List<Text> = longest.names(21)
 
 fn main() {
   burst()

@@ -4,12 +4,16 @@ import exec
 import net
 import tasks
 import server/listener { Connection }
+import ./longest
 import ./rig {
-  Client, connect, counting_frames, hear, max_line_size, take_every_place, timeout, u16_hex,
+  Client, connect, counting_frames, hear, hear_whole, max_line_size, take_every_place, timeout,
+  u16_hex,
 }
 
 const tool_count = 64
 const watch_count = 1024
+const bank_count = 64
+const chain_start = 0x3000
 
 fn main() {
   second_hub()
@@ -19,8 +23,7 @@ fn main() {
   burst_of_frames()
   for dismissal in Dismissal.all { dismissed_tool(dismissal) }
   longest_lists()
-  every_bank()
-  fullest_hub()
+  for names_banks in [false, true] { fullest_hub(names_banks) }
 }
 
 fn second_hub() {
@@ -170,18 +173,12 @@ fn dismissed_tool(dismissal: Dismissal) {
   rig.stop(hub)
 }
 
-// Plays a first frame of zeros, and then takes all of the hub's places.
-fn join_every_tool(edit game: Connection) -> List<Client> {
-  rig.play(edit game, [0])
-  List.filled_by(tool_count, _ => connect("subscribe", "online"))
-}
-
 // Every tool has as many of the longest lists as it may. Each frame turns them round, so that every
 // row changes and the last pointer leads back to the first row.
 fn longest_lists() {
   hub = rig.start("4G")
   var game = connect("publish", "ok"), tools = join_every_tool(edit game.connection)
-  names = List.filled_by(21, number => number.zero_pad(64))
+  names = longest.names(21)
   for edit tool in tools {
     for name in names {
       tool.connection.send("collect {name} list 0x2100 0 1024 u8@2\n")
@@ -201,59 +198,71 @@ fn longest_lists() {
     }
 
     expected.add("end\n")
-    for edit tool in tools {
-      if tool.connection.read_exact(expected.size) != expected { panic("a list's rows were wrong") }
-    }
+    for edit tool in tools { hear_whole(edit tool.connection, expected) }
   }
 
   unwatch_all(edit tools, names)
   rig.stop(hub)
 }
 
-// Like `fullest_hub`, but each tool follows the longest chains through all 64 banks, which hold
-// different bytes and are all switched out when a frame ends.
-fn every_bank() {
+// Every tool has all the watches and bytes that it may, with the longest names and chains. If the
+// watches name banks, they read all 64, which are switched out when a frame ends. Otherwise they
+// read the one that was written last.
+fn fullest_hub(names_banks: Bool) {
   hub = rig.start("4G")
   var game = connect("publish", "ok"), tools = join_every_tool(edit game.connection)
-  names = List.filled_by(watch_count, number => number.zero_pad(64))
-  chain = "{"[".repeat(16)}0x3100{"]".repeat(16)}+2"
+  names = longest.names(watch_count)
   for edit tool in tools {
     for at, name in names {
-      tool.connection.send("watch {name} u8[64] {at % 64}:{chain}\n")
+      bank_prefix = if names_banks { "{at % bank_count}:" } else { "" }
+      tool.connection.send("watch {name} u8[64] {bank_prefix}{longest.chain(chain_start)}+2\n")
     }
 
     for name in names { hear(edit tool.connection, ["broken {name}"]) }
   }
 
-  for frame in 0..2 {
-    for bank in 0..64 {
-      game.connection.send("bank 0 {bank}\nwrite 0x8000 {(frame + bank).hex(2).repeat(0x2000)}\n")
+  for frame in 100..103 {
+    started = Clock.monotonic()
+    for bank in 0..bank_count { game.connection.send(rewrite_bank(bank, frame)) }
+    if names_banks { game.connection.send(show_in_every_window("none")) }
+    game.connection.send("frame {frame}\n")
 
-      // The game writes each node through window 0, and points to it through any of the four.
-      var node = 0x3100
-      for hop in 0..16 {
-        next = 0x80FF + hop * 0x200 + frame * 0x80
-        game.connection.send("write {node} {u16_hex(next + hop % 4 * 0x2000)}\n")
-        node = next
-      }
-    }
-
-    game.connection.send("bank 0 none\nframe {frame}\n")
     var expected = "frame {frame}\n"
     for at, name in names {
-      expected.add("value {name}{" {frame + at % 64}".repeat(64)}\n")
+      bank = if names_banks { at % bank_count } else { bank_count - 1 }
+      expected.add("value {name}{" {frame + bank}".repeat(64)}\n")
     }
 
     expected.add("end\n")
-    for edit tool in tools {
-      if tool.connection.read_exact(expected.size) != expected {
-        panic("a bank's bytes were wrong")
-      }
-    }
+    for edit tool in tools { hear_whole(edit tool.connection, expected) }
+    Console.print("the largest frame took {Clock.monotonic() - started}")
   }
 
   unwatch_all(edit tools, names)
   rig.stop(hub)
+}
+
+// Fills a bank with a byte of its own, through window 0. The chain then runs through it by all four
+// windows, and every pointer has moved since the last frame.
+fn rewrite_bank(bank: Int, frame: Int) -> Text {
+  nodes = List.filled_by(longest.hop_count, hop => {
+    turn = hop + frame
+    longest.node(0x8000 + turn % 4 * 0x2000, turn % longest.hop_count)
+  })
+
+  show_in_every_window("{bank}")
+    + "write 0x8000 {(frame + bank).hex(2).repeat(0x2000)}\n"
+    + longest.links([chain_start] + nodes)
+}
+
+fn show_in_every_window(bank: Str) -> Text {
+  List.filled_by(4, window => "bank {window} {bank}\n").join("")
+}
+
+// Plays a first frame of zeros, and then takes all of the hub's places.
+fn join_every_tool(edit game: Connection) -> List<Client> {
+  rig.play(edit game, [0])
+  List.filled_by(tool_count, _ => connect("subscribe", "online"))
 }
 
 fn unwatch_all(edit tools: [Client], names: [Text]) {
@@ -261,47 +270,4 @@ fn unwatch_all(edit tools: [Client], names: [Text]) {
     for name in names { tool.connection.send("unwatch {name}\n") }
     for name in names { hear(edit tool.connection, ["removed {name}"]) }
   }
-}
-
-// Every tool has all the watches and bytes that it may, with the longest names and chains. Each
-// frame rewrites all of the banks, and moves every pointer of every chain.
-fn fullest_hub() {
-  hub = rig.start("4G")
-  var game = connect("publish", "ok"), tools = join_every_tool(edit game.connection)
-  names = List.filled_by(watch_count, number => number.zero_pad(64))
-  chain = "{"[".repeat(16)}0x3000{"]".repeat(16)}+2"
-  for edit tool in tools {
-    tool.connection.send(names.map(name => "watch {name} u8[64] {chain}\n").join(""))
-    for name in names { hear(edit tool.connection, ["broken {name}"]) }
-  }
-
-  for frame in 100..103 {
-    started = Clock.monotonic()
-    filling = frame.hex(2).repeat(0x2000)
-    window = frame % 2
-    start = 0x8000 + window * 0x2000
-    for bank in 0..64 {
-      game.connection.send("bank {window} {bank}\nwrite {start} {filling}\n")
-    }
-
-    // Each node of the list lies across two pages, which gives the index the most to do.
-    var node = 0x3000
-    for hop in 0..16 {
-      next = start + 0xFF + hop * 0x200
-      game.connection.send("write {node} {u16_hex(next)}\n")
-      node = next
-    }
-
-    game.connection.send("frame {frame}\n")
-    items = " {frame}".repeat(64)
-    for edit tool in tools {
-      hear(edit tool.connection, ["frame {frame}"])
-      for name in names { hear(edit tool.connection, ["value {name}{items}"]) }
-      hear(edit tool.connection, ["end"])
-    }
-
-    Console.print("the largest frame took {Clock.monotonic() - started}")
-  }
-
-  rig.stop(hub)
 }

@@ -2,10 +2,14 @@
 // connection with a stranger. However many it lets in, it has to serve them all.
 import net
 import tasks
+import ./longest
 import ./rig { Client, connect, hear, hear_whole, take_every_place, u16_hex }
 
-const names: List<Text> = List.filled_by(1024, number => number.zero_pad(64))
+const names: List<Text> = longest.names(1024)
 const row_count = 21
+
+// The chain's pointers, and then the table that's at its end.
+const nodes: List<Int> = List.filled_by(longest.hop_count + 1, hop => longest.node(0x2000, hop))
 
 fn main() {
   for limit in ["128M", "256M", "1G"] {
@@ -19,7 +23,7 @@ fn main() {
 fn play(limit: Str, is_half_stalled: Bool) {
   hub = rig.start(limit)
   var game = connect("publish", "ok"), tools = take_every_place()
-  chain = "{"[".repeat(16)}{node(0)}{"]".repeat(16)}"
+  chain = longest.chain(nodes[0])
   for edit tool in tools {
     for name in names {
       tool.connection.send("collect {name} table {chain} 2 {row_count} u8@0\n")
@@ -30,10 +34,7 @@ fn play(limit: Str, is_half_stalled: Bool) {
 
   strangers = List.filled_by(min(100 * tools.size, 600), _ => stranger())
   for window in 0..4 { game.connection.send("bank {window} {window}\n") }
-  for hop in 0..16 {
-    game.connection.send("write {node(hop)} {u16_hex(node(hop + 1))}\n")
-  }
-
+  game.connection.send(longest.links(nodes))
   for frame in 0..=10 { game.connection.send(frame_lines(frame)) }
   reports = List.filled_by(11, frame => report_of(frame))
   tasks.each(edit tools, (at, tool) => {
@@ -43,7 +44,7 @@ fn play(limit: Str, is_half_stalled: Bool) {
   })
 
   // The emulator still has its place.
-  game.connection.send("write {node(0)} 0000\nframe 11\n")
+  game.connection.send("write {nodes[0]} 0000\nframe 11\n")
   hear(edit tools[0].connection, ["frame 11"])
   if Net.peek(game.socket) is not :quiet { panic("the emulator was dropped") }
   for socket in strangers { Net.close(socket) }
@@ -58,14 +59,12 @@ fn stranger() -> net.Conn {
   socket
 }
 
-// Each pointer of the chain lies across two pages, and the table is at its end.
-fn node(hop: Int) -> Int { 0x20FF + hop * 0x200 }
-
 // Moves every object, and gives it the frame's number.
 fn frame_lines(frame: Int) -> Text {
   objects = List.filled_by(row_count, row => 0x8000 + row * 0x500 + frame % 2 * 0x100)
   writes = objects.map(object => "write {object} {frame.hex(2)}\n").join("")
-  "{writes}write {node(16)} {objects.map(object => u16_hex(object)).join("")}\nframe {frame}\n"
+  pointers = objects.map(object => u16_hex(object)).join("")
+  "{writes}write {nodes[longest.hop_count]} {pointers}\nframe {frame}\n"
 }
 
 fn report_of(frame: Int) -> Text {
