@@ -6,7 +6,7 @@ import ./diff { Diff }
 import ./machine { Event, Machine }
 import ./memory { Bank, Snapshot, View }
 import ./message { Message }
-import ./outbox { Outbox }
+import ./outbox { Level, Outbox }
 import ./reading { Reading }
 import ./tool { Request, Tool }
 import ./topic { Topic, other_views_make_no_difference }
@@ -126,10 +126,11 @@ pub fn Hub.answer(edit self, id: ToolId, request: Request) {
   tool_in(edit @tools, id).answer(request, @memory)
 }
 
-pub fn Hub.has_output(self, id: ToolId) -> Bool {
-  claim result == (@tools[id].outbox.messages.size > 0 or @tools[id].outbox.has_overflowed)
+pub fn Hub.outbox_level(self, id: ToolId) -> Level {
+  claim (result is not :empty)
+    == (@tools[id].outbox.messages.size > 0 or @tools[id].outbox.has_overflowed)
 
-  not tool_in(@tools, id).outbox.is_empty()
+  tool_in(@tools, id).outbox.level()
 }
 
 pub fn Hub.take_outbox(edit self, id: ToolId) -> Outbox {
@@ -142,8 +143,6 @@ pub fn Hub.take_outbox(edit self, id: ToolId) -> Outbox {
   tool_in(edit @tools, id).take_outbox()
 }
 
-pub fn Hub.has_backlog(self, id: ToolId) -> Bool { tool_in(@tools, id).outbox.has_backlog() }
-
 pub fn Hub.note_pace(edit self, id: ToolId, is_keeping_up: Bool) {
   claim identical(@tools[id].watchlist, (old @tools)[id].watchlist)
   claim identical(@tools[id].outbox, (old @tools)[id].outbox)
@@ -154,7 +153,7 @@ pub fn Hub.note_pace(edit self, id: ToolId, is_keeping_up: Bool) {
 
 // False while a frame could overflow the outbox of a tool that's keeping up.
 pub fn Hub.is_ready_for_frame(self) -> Bool {
-  not @tools.any((_, tool) => tool.outbox.is_crowded() and tool.is_keeping_up)
+  not @tools.any((_, tool) => tool.outbox.level() is :over_half and tool.is_keeping_up)
 }
 
 fn tool_in(tools: Map<ToolId, Tool>, id: ToolId) -> edit Tool {

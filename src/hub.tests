@@ -415,7 +415,7 @@ fn play_game(seed: Int, has_collections: Bool = false, names_banks: Bool = false
       else => trial.write_pointer()
     }
 
-    for id in 0..tool_count { expect not trial.hub.has_output(id) }
+    for id in 0..tool_count { expect trial.hub.outbox_level(id) is :empty }
   }
 
   trial

@@ -20,15 +20,17 @@ pub type Outbox {
 
 type Load = Int where 0 <= it <= max_load
 
+// How full an outbox is. The largest frame counts for less than half of the limit, so the next one
+// is sure to fit until the outbox is over half full.
+pub type Level = empty | up_to_half | over_half | overflowed
+
 pub fn Outbox.new() -> Outbox { Outbox {} }
 
-pub fn Outbox.is_empty(self) -> Bool { @messages.is_empty() and not @has_overflowed }
-
-// Whether there are messages waiting, for a tool that can still get all that it's meant to.
-pub fn Outbox.has_backlog(self) -> Bool { not @messages.is_empty() and not @has_overflowed }
-
-// Whether the next frame might be the first that doesn't fit. None counts for half of the limit.
-pub fn Outbox.is_crowded(self) -> Bool { @load > max_load / 2 and not @has_overflowed }
+pub fn Outbox.level(self) -> Level {
+  if @has_overflowed { return :overflowed }
+  if @messages.is_empty() { return :empty }
+  if @load > max_load / 2 { :over_half } else { :up_to_half }
+}
 
 pub fn Outbox.push(edit self, take message: Message) {
   claim @follows(old self, message)

@@ -54,16 +54,16 @@ test "a collection counts 128 bytes for each line and 8 for each number, beside 
 }
 
 // A tool's bytes buy the most with 1,024 watches, and with rows of one number.
-test "an outbox that isn't crowded has room for the largest frame and the largest reply" {
+test "an outbox that's half full has room for the largest frame and the largest reply" {
   var outbox = Outbox()
   for _ in 0..32_768 { outbox.push(:online) }
-  expect not outbox.is_crowded()
+  expect outbox.level() is :up_to_half
 
   row_count = 65_536 / 3 / 1024 + 1
   report = Report.whole(:rows(List.filled(row_count, [0]), :all))
   outbox.push(:frame(1, Changes.of_pairs(List.filled_by(1024, n => ("c{n}", report)))))
   outbox.push(:watching("c", Report.whole(:rows(List.filled(1024, List.filled(62, 0)), :all))))
-  expect outbox.is_crowded() and not outbox.has_overflowed
+  expect outbox.level() is :over_half
 }
 
 type WatchCount = Int where 1 <= it <= 130

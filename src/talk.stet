@@ -32,9 +32,8 @@ pub shared port SharedHub = Hub {
   add_tool,
   remove_tool,
   answer,
-  has_output,
+  outbox_level,
   take_outbox,
-  has_backlog,
   note_pace,
   is_ready_for_frame,
 }
@@ -66,9 +65,8 @@ pub fn handle_connection(edit connection: Connection) {
 
   // It stops once it has left the hub's table, since a missing tool would end the process.
   claim before SharedHub.answer(_, _) { SharedHub.remove_tool never called }
-  claim before SharedHub.has_output(_) { SharedHub.remove_tool never called }
+  claim before SharedHub.outbox_level(_) { SharedHub.remove_tool never called }
   claim before SharedHub.take_outbox(_) { SharedHub.remove_tool never called }
-  claim before SharedHub.has_backlog(_) { SharedHub.remove_tool never called }
   claim before SharedHub.note_pace(_, _) { SharedHub.remove_tool never called }
 
   // Taking an outbox clears its mark, so another one would have frames from after the gap.
@@ -162,8 +160,11 @@ fn exchange_lines(edit connection: Connection, id: ToolId) -> Dismissal {
     if outbox.has_overflowed { return :too_slow }
 
     connection.mark_idle()
-    line = connection.read_line_or(max_line_size, outboxes_changed, () => SharedHub.has_output(id))
-      else continue
+    line = connection.read_line_or(
+      max_line_size,
+      outboxes_changed,
+      () => SharedHub.outbox_level(id) is not :empty,
+    ) else continue
     request = parse.request(line.utf8_lossy()) catch mistake {
       // If it isn't even a command, the client may be speaking some other protocol.
       if mistake is :bad_command { return :bad_command }
@@ -180,13 +181,13 @@ fn review_pace(socket: net.ConnId, id: ToolId) {
   var pace = Pace(), last_review = Clock.monotonic(), last_written = 0
   while outboxes_changed.wait_until(
     forever,
-    () => SharedHub.has_backlog(id) or not pace.is_keeping_up(),
+    () => (SharedHub.outbox_level(id) is :up_to_half | :over_half) or not pace.is_keeping_up(),
   ) {
     if tasks.sleep(tick) is not :woke { return }
     (now, written) = (Clock.monotonic(), Net.bytes_written(socket))
     pace.review(
       now - last_review,
-      if not SharedHub.has_backlog(id) {
+      if SharedHub.outbox_level(id) is :empty | :overflowed {
         :up_to_date
       } else if written > last_written {
         :took(written - last_written)
