@@ -7,6 +7,7 @@ import ./machine { Event, Machine }
 import ./memory { Bank, Snapshot, View }
 import ./message { Message }
 import ./outbox { Level, Outbox }
+import ./pace { Pace }
 import ./reading { Reading }
 import ./tool { Request, Tool }
 import ./topic { Topic, other_views_make_no_difference }
@@ -143,17 +144,16 @@ pub fn Hub.take_outbox(edit self, id: ToolId) -> Outbox {
   tool_in(edit @tools, id).take_outbox()
 }
 
-pub fn Hub.note_pace(edit self, id: ToolId, is_keeping_up: Bool) {
+pub fn Hub.note_pace(edit self, id: ToolId, pace: Pace) {
   claim identical(@tools[id].watchlist, (old @tools)[id].watchlist)
   claim identical(@tools[id].outbox, (old @tools)[id].outbox)
   claim @only_tool_differs(old self, id)
 
-  tool_in(edit @tools, id).is_keeping_up = is_keeping_up
+  tool_in(edit @tools, id).pace = pace
 }
 
-// False while a frame could overflow the outbox of a tool that's keeping up.
 pub fn Hub.is_ready_for_frame(self) -> Bool {
-  not @tools.any((_, tool) => tool.outbox.level() is :over_half and tool.is_keeping_up)
+  not @tools.any((_, tool) => tool.pace.holds_frame_back(tool.outbox.level()))
 }
 
 fn tool_in(tools: Map<ToolId, Tool>, id: ToolId) -> edit Tool {

@@ -1,5 +1,5 @@
 fn Pace.after(take self, reviews: Int, elapsed: Duration, progress: Progress) -> Pace {
-  for _ in 0..reviews { @review(elapsed, progress) }
+  for _ in 0..reviews { @weigh(elapsed, progress) }
 
   self
 }
@@ -26,8 +26,14 @@ test "a tool may wait for its turn for 3 s, but can't seem to for ever" {
 
 test "a tool that stalled is waited for again once it has kept up for 200 ms" {
   var pace = Pace().after(30_000, 2ms, :took_nothing)
-  pace.review(200ms, :up_to_date)
+  pace.weigh(200ms, :up_to_date)
   expect not pace.is_keeping_up()
-  pace.review(2ms, :up_to_date)
+  pace.weigh(2ms, :up_to_date)
   expect pace.is_keeping_up()
+}
+
+test "a frame waits only for a tool that's keeping up, and whose outbox is over half full" {
+  level = each(Level.all)
+  expect Pace().holds_frame_back(level) == (level is :over_half)
+  expect not Pace().after(100, 2ms, :took_nothing).holds_frame_back(level)
 }

@@ -4,13 +4,12 @@ import tasks
 import server/listener { Connection }
 import ./hub { Hub, ToolId }
 import ./memory { bank_size }
-import ./pace { Pace, tick }
+import ./pace { Reviewer, piece_size, tick }
 import ./parse
 
 const max_line_size = 2 * bank_size + 64  // enough to write a whole bank, in hexadecimal
 const catch_up_time = 5m                  // for a dismissed tool to read what it has been sent
 const max_publish_wait = 5s               // for the last emulator to make way
-const piece_size = 64 << 10               // the steps in which a tool's progress can be seen
 const outboxes_changed = tasks.Notify.new()
 const emulator_left = tasks.Notify.new()
 
@@ -178,28 +177,10 @@ fn exchange_lines(edit connection: Connection, id: ToolId) -> Dismissal {
 
 // Runs beside a tool's connection, so that a slow one is found out before a frame waits for it.
 fn review_pace(socket: net.ConnId, id: ToolId) {
-  var pace = Pace(), last_review = Clock.monotonic(), last_written = 0
-  while outboxes_changed.wait_until(
-    forever,
-    () => (SharedHub.outbox_level(id) is :up_to_half | :over_half) or not pace.is_keeping_up(),
-  ) {
+  var reviewer = Reviewer(socket)
+  while outboxes_changed.wait_until(forever, () => reviewer.is_needed(SharedHub.outbox_level(id))) {
     if tasks.sleep(tick) is not :woke { return }
-    (now, written) = (Clock.monotonic(), Net.bytes_written(socket))
-    pace.review(
-      now - last_review,
-      if SharedHub.outbox_level(id) is :empty | :overflowed {
-        :up_to_date
-      } else if written > last_written {
-        :took(written - last_written)
-      } else if Net.unacked_bytes(socket) > 0 {
-        :took_nothing
-      } else {
-        :was_sent_nothing
-      },
-    )
-    SharedHub.note_pace(id, pace.is_keeping_up())
-    last_review = now
-    last_written = written
+    SharedHub.note_pace(id, reviewer.review(SharedHub.outbox_level(id)))
   }
 }
 

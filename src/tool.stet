@@ -5,6 +5,7 @@ import ./diff { Diff }
 import ./memory { Snapshot }
 import ./message { Message }
 import ./outbox { Outbox }
+import ./pace { Pace }
 import ./report { Report }
 import ./topic { Topic }
 import ./watchlist { Changes, Refusal, Watchlist }
@@ -16,11 +17,11 @@ pub type Request = watch(name: Text, topic: Topic) | unwatch(name: Text)
 pub type Tool {
   pub readonly watchlist: Watchlist,
   pub readonly outbox: Outbox,
-  pub is_keeping_up: Bool,
+  pub pace: Pace,  // as of its last review
 }
 
 pub fn Tool.new() -> Tool {
-  Tool { watchlist: Watchlist(), outbox: Outbox(), is_keeping_up: true }
+  Tool { watchlist: Watchlist(), outbox: Outbox(), pace: Pace() }
 }
 
 pub fn Tool.tell_status(edit self, is_online: Bool) {
