@@ -1,4 +1,4 @@
-// How many clients the hub has the memory for.
+// The hub's memory budget, and how many clients it has room for.
 must not panic
 
 const mebibyte = 1 << 20
@@ -12,8 +12,17 @@ const memory_per_place = 60 * mebibyte
 // The hub sets aside as much for itself as for one tool.
 pub const least_memory = 2 * memory_per_place
 
+// The runtime ends a connection whose own task holds more than this. A tool's needs room for the
+// full outbox that it's sending.
+pub const memory_limit_of_task = 32 * mebibyte
+
 // A connection that has no place holds about 100 KiB at most.
-const memory_per_connection = 2 * mebibyte
+pub const memory_per_connection = 128 << 10
+
+// The listener would let those take half of the memory, which the tools need. So the hub gives them
+// one part in this many, which is a connection for each 2 MiB, but never leaves too few for a full
+// set of tools and as many others.
+const parts_of_memory = 16
 const least_connections = 2 * max_places
 
 pub type Places = Int where 1 <= it <= max_places
@@ -30,7 +39,6 @@ pub fn places(memory_limit: Int) -> Places? {
   Places.of(min(memory_limit / memory_per_place - 1, max_places))
 }
 
-// The listener would otherwise let connections have half of the memory, which the tools need.
 pub fn max_connections(memory_limit: Int) -> Int {
-  max(memory_limit / memory_per_connection, least_connections)
+  max(memory_limit / parts_of_memory / memory_per_connection, least_connections)
 }

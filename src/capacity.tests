@@ -1,4 +1,5 @@
 import ./helpers { bytes_held, collect, memory_after }
+import ./outbox { max_load, most_memory_for }
 import ./watchlist { Watchlist }
 
 test places {
@@ -8,6 +9,13 @@ test places {
   1 << 30         => 16
   3900 << 20      => 64
   1 << 62         => 64
+}
+
+test max_connections {
+  120 << 20       => 128
+  (258 << 20) - 1 => 128
+  258 << 20       => 129
+  1 << 30         => 512
 }
 
 // Each has the longest name and two of the longest chains, whose pointers lie across two pages.
@@ -37,7 +45,6 @@ fn heaviest_watches(row_count: Int, field_count: Size) -> Watchlist {
 test "a tool at its worst takes at most three quarters of its place's memory" {
   (row_count, field_count) = each((21, 1), (16, 2), (9, 5), (3, 16))
   watches = bytes_held(() => heaviest_watches(row_count, field_count))
-  outbox = (8 << 20) * 19 / 10  // as its own tests find
   frame_text = 4 << 20
-  expect watches + 2 * outbox + frame_text <= memory_per_place * 3 / 4
+  expect watches + 2 * most_memory_for(max_load) + frame_text <= memory_per_place * 3 / 4
 }

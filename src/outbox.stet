@@ -6,7 +6,7 @@ import ./report { Report, RowLine }
 
 // An outbox's load is roughly the bytes of memory that it holds. The limit is two of the largest
 // frames, or about a minute of a game that changes 15 values in every frame.
-const max_load = 8 << 20
+pub const max_load = 8 << 20
 const line_load = 128
 const number_load = 8
 

@@ -96,9 +96,11 @@ fn Watching.outbox(self) -> Outbox {
   outbox
 }
 
-// The number of places in a hub rests on this.
+// The most memory that an outbox with this load holds. The number of places in a hub rests on it.
+pub fn most_memory_for(load: Int) -> Int { load * 19 / 10 }
+
 fn expect_memory_near_load(watching: Watching) {
-  expect bytes_held(() => watching.outbox()) * 10 <= watching.outbox().load * 19
+  expect bytes_held(() => watching.outbox()) <= most_memory_for(watching.outbox().load)
 }
 
 test "an outbox holds at most 1.9 times the memory that it counts" (watching: Watching) {

@@ -2,6 +2,7 @@
 import net
 import tasks
 import server/listener { Connection }
+import ./capacity
 import ./hub { Hub, ToolId }
 import ./memory { bank_size }
 import ./pace { Reviewer, piece_size, tick }
@@ -19,8 +20,8 @@ pub const options: listener.Options = listener.Options {
   read_timeout: 60s,
   write_timeout: 60s,
   files_per_connection: 0,
-  memory_per_connection: 128 << 10,
-  limits: tasks.Limits { cpu: :per_slice(10s), memory: 32 << 20 },  // room for a full outbox
+  memory_per_connection: capacity.memory_per_connection,
+  limits: tasks.Limits { cpu: :per_slice(10s), memory: capacity.memory_limit_of_task },
 }
 
 pub shared port SharedHub = Hub {
