@@ -2,23 +2,7 @@
 must not panic
 
 import ./memory { Bank, Snapshot, Span, View, address_count, bank_count, bank_size, windows_start }
-
-const page_size = 256
-const page_count = address_count / page_size
-const first_window_page = windows_start / page_size
-const pages_per_bank = bank_size / page_size
-const first_bank_page = 3 * page_count  // No span reaches this far.
-
-// Changes are matched to watches a page at a time, and only then byte by byte.
-pub fn page_of(address: Int) -> Int { address.floor_div(page_size) }
-
-// The page that a view has in this page's place. A bank's pages have numbers of their own, which
-// are the same through every window, and all views share the pages of work RAM.
-pub fn page_behind(view: View, page: Int) -> Int {
-  bank = view else return page
-  if not (first_window_page <= page < page_count) { return page }
-  first_bank_page + bank * pages_per_bank + page % pages_per_bank
-}
+import ./page { first_window_page, page_behind, page_count, page_of, page_size, pages_per_bank }
 
 // For each address in the game's own view, where in its page the next change may be. A frame may
 // ask about every span of every watch, and this clears most of them in a single step.

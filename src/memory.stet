@@ -11,13 +11,15 @@ pub type Bank = Int where 0 <= it < bank_count
 pub type WordSize = Int where it == 1 or it == 2 or it == 4
 
 // Where a pointer and an offset lead. Addresses don't wrap around, so this may not be one.
-pub type Target = Int where -address_count < it < 2 * address_count
+pub type Target = Int where -address_count < it <= max_target
+const max_target = 2 * address_count - 1
 
 // The bank that all four windows are taken to show, or none for the windows as the game has them.
 pub type View = Bank?
 
 // A run of bytes, which needn't be in valid memory.
 pub data Span { view: View, start: Target, size: Int } where 1 <= size <= address_count
+pub const max_span_end = max_target + address_count
 
 pub fn Span.end(self) -> Int { @start + @size }
 

@@ -4,8 +4,8 @@
 must not panic
 
 import bitset { BitSet }
-import ./diff { page_behind, page_of }
 import ./memory { Span }
+import ./page { page_behind, page_of }
 import ./spare { Spare }
 
 pub type Readers { by_page: Map<Int, BitSet> = Map(), spare: Spare = Spare() }
