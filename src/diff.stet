@@ -3,12 +3,7 @@ must not panic
 
 import ./memory { Bank, Snapshot, Span, View, address_count, bank_count, bank_size, windows_start }
 import ./page { first_window_page, page_behind, page_count, page_of, page_size, pages_per_bank }
-
-// For each address in the game's own view, where in its page the next change may be. A frame may
-// ask about every span of every watch, and this clears most of them in a single step.
-type NextChanges = List<u8> where it.size == address_count
-
-const end_of_page: u8 = 255
+import ./unchanged { UnchangedRuns }
 
 // Comparing whole snapshots is cheap at this size. Unlike a list of writes, it needs no special
 // case for a bank switch, a bank that's in two windows, or a write that was undone within the
@@ -17,9 +12,9 @@ pub type Diff {
   pub readonly before: Snapshot,
   pub readonly after: Snapshot,
   pub readonly changed_pages: Set<Int>,
-  next_changes: NextChanges,
+  unchanged: UnchangedRuns,
 }
-  claim skips_no_change(@next_changes, @before, @after)
+  claim @unchanged.skips_no_change(@before, @after)
   claim every view: View, address: Int {
     @before.get(view, address) == @after.get(view, address)
       or @changed_pages.has(page_behind(view, page_of(address)))
@@ -27,7 +22,7 @@ pub type Diff {
 
 pub fn Diff.new(take before: Snapshot, take after: Snapshot) -> Diff {
   var changed_pages = changes_among(before, after, none, 0, page_count)
-  next_changes = next_changes_in(before, after, changed_pages)
+  unchanged = UnchangedRuns(before, after, changed_pages)
   for bank in 0..bank_count {
     invariant lists_changes(changed_pages, before, after, none, 0, address_count)
     invariant every done in 0..bank {
@@ -53,7 +48,7 @@ pub fn Diff.new(take before: Snapshot, take after: Snapshot) -> Diff {
     }
   }
 
-  Diff { before, after, changed_pages: Set.of(changed_pages), next_changes }
+  Diff { before, after, changed_pages: Set.of(changed_pages), unchanged }
 }
 
 // Which of `count` pages in a view have changed.
@@ -77,55 +72,10 @@ fn changes_among(
   changed
 }
 
-fn next_changes_in(before: Snapshot, after: Snapshot, changed_pages: [Int]) -> NextChanges {
-  proved require every page in changed_pages { 0 <= page < page_count }
-  proved require lists_changes(changed_pages, before, after, none, 0, address_count)
-  claim skips_no_change(result, before, after)
-
-  var next = List.filled(address_count, end_of_page)
-  for at, page in changed_pages {
-    var found = end_of_page
-    for offset in reverse 0..page_size {
-      invariant agree_until(before, after, page * page_size + offset, found) or offset == page_size
-      invariant every start in 0..address_count {
-        page * page_size <= start < page * page_size + offset
-          or changed_pages[at + 1..].has(page_of(start))
-          or agree_until(before, after, start, next[start])
-      }
-
-      address = page * page_size + offset
-      if before.get(none, address) != after.get(none, address) { found = u8(offset) }
-      next[address] = found
-    }
-  }
-
-  next
-}
-
 pub fn Diff.touches(self, spans: [Span]) -> Bool {
   claim result == not @before.agrees_on(@after, spans)
 
-  spans.any(span => not @ends_before_next_change(span) and @before.differs(@after, span))
-}
-
-fn Diff.ends_before_next_change(self, span: Span) -> Bool {
-  claim if result { @before.agrees(@after, span) }
-
-  span.view is none
-    and 0 <= span.start < address_count
-    and span.start % page_size + span.size <= @next_changes[span.start]
-}
-
-spec fn skips_no_change(next: [u8], before: Snapshot, after: Snapshot) -> Bool {
-  next.size == address_count
-    and every start in 0..address_count { agree_until(before, after, start, next[start]) }
-}
-
-// Nothing in the game's view has changed from `start` up to this offset in its page.
-spec fn agree_until(before: Snapshot, after: Snapshot, start: Int, offset: Int) -> Bool {
-  every address in start..page_of(start) * page_size + offset {
-    before.get(none, address) == after.get(none, address)
-  }
+  spans.any(span => not @unchanged.covers(span) and @before.differs(@after, span))
 }
 
 // Each byte from `start` up to `end` in this view is unchanged, or else `pages` has its page.
