@@ -1,10 +1,12 @@
 // A game's objects, in an array, a table of pointers or a linked list, read as one row each.
 must not panic
 
+import ./chain { Chain, null, pointer_size, same_target_in_view }
 import ./memory { Address, Snapshot, Span, View, address_count }
-import ./query { Chain, Query, Walk, null, pointer_size, same_target_in_view }
+import ./query { Query }
 import ./reading { Ending, Reading, Row }
 import ./shape { Shape, items_still_hold, same_items_in_view }
+import ./walk { Walk }
 
 const max_rows = 1024
 const max_fields = 16
@@ -34,12 +36,12 @@ pub fn Collection.byte_count(self) -> Int {
   @limit * (pointer_size + @fields.sum(field => field.shape.byte_count()))
 }
 
-// Each helper adds the bytes that it reads to `spans`. Those past 0xFFFF are left out, since no
-// frame can make them valid. Its claim says that the result is right for any memory that has the
-// same bytes there, so it's right now, and stays right until one of them changes.
+// The spans leave out the objects and pointers that lie past 0xFFFF, since no frame can make those
+// valid.
 pub fn Collection.walk(self, memory: Snapshot) -> Walk {
-  claim @is_fresh(memory, result.reading)
-  claim @depends_only_on(memory, result)
+  claim every other: Snapshot {
+    if memory.agrees_on(other, result.spans) { @is_fresh(other, result.reading) }
+  }
 
   // No pointer or count, however corrupt, gives more rows than the limit or makes a walk endless.
   claim if result.reading is :rows(rows, _) { rows.size <= @limit }
@@ -186,13 +188,6 @@ pub spec fn Collection.is_fresh(self, memory: Snapshot, reading: Reading) -> Boo
   match @layout {
     :array(count) | :table(count) => @describes_slots(memory, start, count, reading)
     :list => @describes_list(memory, start, reading)
-  }
-}
-
-// The walk would find the same in any memory that has the same bytes in its spans.
-pub spec fn Collection.depends_only_on(self, memory: Snapshot, walk: Walk) -> Bool {
-  every other: Snapshot {
-    if memory.agrees_on(other, walk.spans) { @is_fresh(other, walk.reading) }
   }
 }
 

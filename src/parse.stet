@@ -2,10 +2,11 @@
 must not panic
 
 import codec
+import ./chain { Chain, Offset, max_hops }
 import ./collection { Collection, Count, Distance, Field, Fields, Layout, RowLimit }
 import ./machine { Event, Window, Write }
 import ./memory { Address, Bank, View, WordSize, address_count }
-import ./query { Chain, Offset, Query, max_hops }
+import ./query { Query }
 import ./shape { Bit, ItemCount, Shape }
 import ./tool { Request }
 

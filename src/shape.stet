@@ -111,6 +111,7 @@ pub proof fn items_still_hold(
 ) {
   require shape.describes(before, view, start, items)
   require before.agrees(after, Span { view, start, size: shape.byte_count() })
+  claim shape.describes(after, view, start, items)
   claim items == shape.items_at(after, view, start)
 }
 

@@ -3,8 +3,9 @@ must not panic
 
 import ./collection { Collection }
 import ./memory { Snapshot, View }
-import ./query { Query, Walk }
+import ./query { Query }
 import ./reading { Reading }
+import ./walk { Walk }
 
 pub type Topic = plain(Query) | collection(Collection)
 
@@ -35,12 +36,12 @@ pub spec fn Topic.is_fresh(self, memory: Snapshot, reading: Reading) -> Bool {
   }
 }
 
+// The walk would find the same in any memory that has the same bytes in its spans.
 pub spec fn Topic.depends_only_on(self, memory: Snapshot, walk: Walk) -> Bool {
   opaque
 
-  match self {
-    :plain(value) => value.depends_only_on(memory, walk.spans)
-    :collection(objects) => objects.depends_only_on(memory, walk)
+  every other: Snapshot {
+    if memory.agrees_on(other, walk.spans) { @is_fresh(other, walk.reading) }
   }
 }
 
@@ -58,8 +59,6 @@ pub proof fn walk_still_holds(topic: Topic, walk: Walk, before: Snapshot, after:
   require before.agrees_on(after, walk.spans)
   claim topic.is_fresh(after, walk.reading)
   claim topic.depends_only_on(after, walk)
-
-  if topic is :plain(value) { query.walk_still_holds(value, walk, before, after) }
 }
 
 pub proof fn only_one_reading_is_fresh(topic: Topic, memory: Snapshot, a: Reading, b: Reading) {

@@ -3,12 +3,12 @@ must not panic
 
 import ./diff { Diff }
 import ./memory { Snapshot, address_count }
-import ./query { Walk }
 import ./readers { Readers, reaches }
 import ./reading { Reading }
 import ./report { Report }
 import ./spare { Spare }
 import ./topic { Topic, only_one_reading_is_fresh, walk_still_holds }
+import ./walk { Walk }
 
 // These bound the work that one tool can add to a frame.
 const max_watches = 1024
