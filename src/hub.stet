@@ -4,13 +4,11 @@ must only panic explicitly
 import ./capacity { Places }
 import ./diff { Diff }
 import ./machine { Event, Machine }
-import ./memory { Bank, Snapshot, View }
+import ./memory { Snapshot, View }
 import ./message { Message }
 import ./outbox { Level, Outbox }
 import ./pace { Pace }
-import ./reading { Reading }
 import ./tool { Request, Tool }
-import ./topic { Topic, other_views_make_no_difference }
 
 pub type ToolId = Size
 
@@ -174,34 +172,4 @@ spec fn Hub.only_told_tools(self, before: Hub, message: Message) -> Bool {
   @tools.size == before.tools.size and every id, was in before.tools {
     @tools.get(id) is some(tool) and tool.was_only_told(was, message)
   }
-}
-
-// If each of a watch's addresses names a bank, then neither the windows nor any other bank can
-// affect what it reads at the end of a frame.
-pub proof fn only_named_banks_are_read(watched: Topic, a: Machine, b: Machine, reading: Reading) {
-  require not watched.reads_in(none), a.has_same_ram(b)
-  require every bank: Bank {
-    if watched.reads_in(bank) { a.has_same_bank(b, bank) }
-  }
-
-  claim if watched.is_fresh(a.snapshot(), reading) { watched.is_fresh(b.snapshot(), reading) }
-
-  if watched.is_fresh(a.snapshot(), reading) {
-    other_views_make_no_difference(watched, a.snapshot(), b.snapshot(), reading)
-  }
-}
-
-pub proof fn a_switch_changes_no_named_bank(
-  watched: Topic,
-  before: Machine,
-  after: Machine,
-  event: Event,
-  reading: Reading,
-) {
-  require not watched.reads_in(none), event is :switch_bank(_, _), after.follows(before, event)
-  claim if watched.is_fresh(before.snapshot(), reading) {
-    watched.is_fresh(after.snapshot(), reading)
-  }
-
-  only_named_banks_are_read(watched, before, after, reading)
 }

@@ -2,7 +2,8 @@
 must not panic
 
 import ./collection { Collection }
-import ./memory { Snapshot, View }
+import ./machine { Event, Machine }
+import ./memory { Bank, Snapshot, View }
 import ./query { Query }
 import ./reading { Reading }
 import ./walk { Walk }
@@ -70,12 +71,7 @@ pub proof fn only_one_reading_is_fresh(topic: Topic, memory: Snapshot, a: Readin
   }
 }
 
-pub proof fn other_views_make_no_difference(
-  topic: Topic,
-  a: Snapshot,
-  b: Snapshot,
-  reading: Reading,
-) {
+proof fn other_views_make_no_difference(topic: Topic, a: Snapshot, b: Snapshot, reading: Reading) {
   require topic.is_fresh(a, reading)
   require every view: View {
     if topic.reads_in(view) { a.looks_like(b, view) }
@@ -87,4 +83,34 @@ pub proof fn other_views_make_no_difference(
     :plain(value) => query.other_views_make_no_difference(value, a, b, reading)
     :collection(objects) => collection.other_views_make_no_difference(objects, a, b, reading)
   }
+}
+
+// If each of a watch's addresses names a bank, then neither the windows nor any other bank can
+// affect what it reads at the end of a frame.
+pub proof fn only_named_banks_are_read(watched: Topic, a: Machine, b: Machine, reading: Reading) {
+  require not watched.reads_in(none), a.has_same_ram(b)
+  require every bank: Bank {
+    if watched.reads_in(bank) { a.has_same_bank(b, bank) }
+  }
+
+  claim if watched.is_fresh(a.snapshot(), reading) { watched.is_fresh(b.snapshot(), reading) }
+
+  if watched.is_fresh(a.snapshot(), reading) {
+    other_views_make_no_difference(watched, a.snapshot(), b.snapshot(), reading)
+  }
+}
+
+pub proof fn a_switch_changes_no_named_bank(
+  watched: Topic,
+  before: Machine,
+  after: Machine,
+  event: Event,
+  reading: Reading,
+) {
+  require not watched.reads_in(none), event is :switch_bank(_, _), after.follows(before, event)
+  claim if watched.is_fresh(before.snapshot(), reading) {
+    watched.is_fresh(after.snapshot(), reading)
+  }
+
+  only_named_banks_are_read(watched, before, after, reading)
 }
