@@ -10,29 +10,27 @@ const tool_count = 2
 
 type Action = poke(address: Int, byte: Int) | show(window: Int, bank: Int?)
 
-data Subject {
-  bank: Int? = none,
-  base: Int,
-  offsets: List<Int>,
-  word_size: Int,
-  is_signed: Bool,
-  bits: (Int, Int)?,
-  count: Int?,
-}
+// README.md's ADDRESS and SHAPE.
+data Location { bank: Int?, base: Int, offsets: List<Int> }
+data Format { word_size: Int, is_signed: Bool, bits: (Int, Int)?, count: Int? }
 
-type Kind = array | table | list
+// A plain watch, or a collection's count.
+data Value { format: Format, location: Location }
 
-// A collection. Its address is that of `start`, and each field's base is its offset.
+// A collection, and one of its fields.
 data Group {
   kind: Kind,
-  start: Subject,
+  start: Location,
   step: Int,
   limit: Int,
-  fields: List<Subject>,
-  count: Subject?,
+  fields: List<Member>,
+  count: Value?,
 }
 
-type Wanted = one(Subject) | group(Group)
+data Member { format: Format, offset: Int }
+
+type Kind = array | table | list
+type Wanted = one(Value) | group(Group)
 
 // The lines are those that a new watch would have been sent at the end of the last frame.
 data ModelWatch { wanted: Wanted, last_lines: List<Text> }
@@ -65,9 +63,9 @@ fn Replay.place(self, address: Int) -> (Int, Int)? {
   (try @windows.get(address / 0x2000 - 4), address % 0x2000)
 }
 
-// The memory as if all four windows showed the subject's bank, if it names one.
-fn Replay.seen_by(self, subject: Subject) -> Replay {
-  bank = subject.bank else return self
+// The memory as if all four windows showed the location's bank, if it names one.
+fn Replay.seen_by(self, location: Location) -> Replay {
+  bank = location.bank else return self
   Replay { ..self, windows: Map.of_pairs([(0, bank), (1, bank), (2, bank), (3, bank)]) }
 }
 
@@ -80,9 +78,9 @@ fn Replay.number(self, address: Int, size: Int) -> Int? {
   total
 }
 
-fn Replay.address(self, subject: Subject) -> Int? {
-  var address = subject.base
-  for offset in subject.offsets {
+fn Replay.address(self, location: Location) -> Int? {
+  var address = location.base
+  for offset in location.offsets {
     pointer = try @number(address, 2)
     if pointer == 0 { return none }
     address = pointer + offset
@@ -91,22 +89,24 @@ fn Replay.address(self, subject: Subject) -> Int? {
   address
 }
 
-fn Replay.numbers(self, subject: Subject) -> Text? {
-  address = try @address(subject)
+fn Replay.numbers(self, format: Format, address: Int) -> Text? {
   var text = ""
-  for index in 0..(subject.count else 1) {
-    word = try @number(address + index * subject.word_size, subject.word_size)
-    text.add(" {subject.number_in(word)}")
+  for index in 0..(format.count else 1) {
+    word = try @number(address + index * format.word_size, format.word_size)
+    text.add(" {format.number_in(word)}")
   }
 
   text
 }
 
+fn Replay.value(self, value: Value) -> Text? {
+  seen = @seen_by(value.location)
+  seen.numbers(value.format, try seen.address(value.location))
+}
+
 fn Replay.lines(self, name: Str, wanted: Wanted) -> List<Text> {
   match wanted {
-    :one(subject) => if @seen_by(subject).numbers(subject) is some(text) {
-      return ["value {name}{text}\n"]
-    }
+    :one(value) => if @value(value) is some(text) { return ["value {name}{text}\n"] }
     :group(group) => if @seen_by(group.start).objects(group, self) is some((objects, ending)) {
       seen = @seen_by(group.start)
       var lines: List<Text> = ["rows {name} {objects.size} {ending}\n"]
@@ -140,9 +140,7 @@ fn Replay.objects(self, group: Group, game: Replay) -> (List<Int?>, Text)? {
   }
 
   var size = group.limit
-  if group.count is some(count) {
-    size = try (try game.seen_by(count).numbers(count)).trim().to_int()
-  }
+  if group.count is some(count) { size = try (try game.value(count)).trim().to_int() }
 
   for number in 0..size {
     if number == group.limit { return (objects, "more") }
@@ -157,14 +155,14 @@ fn Replay.objects(self, group: Group, game: Replay) -> (List<Int?>, Text)? {
 fn Replay.fields(self, group: Group, object: Int?) -> Text? {
   var text = ""
   for field in group.fields {
-    text.add(try @numbers(Subject { ..field, base: (try object) + field.base }))
+    text.add(try @numbers(field.format, (try object) + field.offset))
   }
 
   text
 }
 
 // Reads the bits from the highest down. In a signed number, the highest is worth minus one.
-fn Subject.number_in(self, word: Int) -> Int {
+fn Format.number_in(self, word: Int) -> Int {
   (low, high) = @bits else (0, 8 * @word_size - 1)
   var total = 0
   for position in reverse low..high + 1 {
@@ -175,7 +173,7 @@ fn Subject.number_in(self, word: Int) -> Int {
   total
 }
 
-fn Subject.shape_text(self) -> Text {
+fn Format.text(self) -> Text {
   var shape = "{if @is_signed { "i" } else { "u" }}{8 * @word_size}"
   if @bits is some((low, high)) {
     shape.add(if low == high { ":{low}" } else { ":{low}-{high}" })
@@ -185,7 +183,7 @@ fn Subject.shape_text(self) -> Text {
   shape
 }
 
-fn Subject.address_text(self) -> Text {
+fn Location.text(self) -> Text {
   var address = "{@base}"
   for offset in @offsets {
     address = "[{address}]{if offset < 0 { "" } else { "+" }}{offset}"
@@ -194,13 +192,15 @@ fn Subject.address_text(self) -> Text {
   if @bank is some(bank) { "{bank}:{address}" } else { address }
 }
 
+fn Value.text(self) -> Text { "{@format.text()} {@location.text()}" }
+
 fn Wanted.request(self, name: Str) -> Text {
   match self {
-    :one(subject) => "watch {name} {subject.shape_text()} {subject.address_text()}"
+    :one(value) => "watch {name} {value.text()}"
     :group(Group { kind, start, step, limit, fields, count }) => {
-      var line = "collect {name} {kind.name} {start.address_text()} {step} {limit} "
-      line.add(fields.map(field => "{field.shape_text()}@{field.base}").join(","))
-      if count is some(subject) { line.add(" {subject.shape_text()} {subject.address_text()}") }
+      var line = "collect {name} {kind.name} {start.text()} {step} {limit} "
+      line.add(fields.map(field => "{field.format.text()}@{field.offset}").join(","))
+      if count is some(value) { line.add(" {value.text()}") }
       line
     }
   }
@@ -209,13 +209,13 @@ fn Wanted.request(self, name: Str) -> Text {
 // Kinds of watch that a game could draw and yet never test, because they were always broken.
 type Rarity = negative | bit_field | array_over_pages | longest_chain
 
-fn rarities_in(subject: Subject, line: Str) -> List<Rarity> {
+fn rarities_in(value: Value, line: Str) -> List<Rarity> {
   Rarity.all.filter(
     rarity => line.starts_with("value") and match rarity {
       :negative => line.contains(" -")
-      :bit_field => subject.bits is not none
-      :array_over_pages => (subject.count else 1) * subject.word_size > 512
-      :longest_chain => subject.offsets.size == 16
+      :bit_field => value.format.bits is not none
+      :array_over_pages => (value.format.count else 1) * value.format.word_size > 512
+      :longest_chain => value.location.offsets.size == 16
     }
   )
 }
@@ -232,15 +232,15 @@ fn sort_of_line(group: Group, line: Str) -> Text {
 
 // Names the parts of a watch that start in a named bank that no window shows.
 fn Replay.switched_out_parts(self, wanted: Wanted) -> List<Text> {
-  parts: List<(Text, Subject?)> = match wanted {
-    :one(subject) => [("value", subject)]
-    :group(group) => [(group.kind.name, group.start), ("count", group.count)]
+  parts: List<(Text, Location?)> = match wanted {
+    :one(value) => [("value", value.location)]
+    :group(group) => [(group.kind.name, group.start), ("count", group.count?.location)]
   }
 
   parts.filter_map(((name, part)) => {
-    subject = try part
-    is_shown = @windows.values().has(try subject.bank)
-    if is_shown or subject.base < 0x8000 { none } else { name }
+    location = try part
+    is_shown = @windows.values().has(try location.bank)
+    if is_shown or location.base < 0x8000 { none } else { name }
   })
 }
 
@@ -294,10 +294,22 @@ fn Trial.switch_bank(edit self) {
   @publish("bank {window} {bank}", [:show(window, bank)])
 }
 
-fn Trial.random_subject(edit self) -> Subject {
+fn Trial.random_value(edit self) -> Value {
   word_size = 1 << @rng.below(3)
   low = @rng.below(8 * word_size)
   high = low + @rng.below(8 * word_size - low)
+  location = @random_location()
+  format = Format {
+    word_size,
+    is_signed: @rng.below(2) == 0,
+    bits: if @rng.below(3) == 0 { (low, high) } else { none },
+    count: if @rng.below(3) == 0 { none } else { 1 + @rng.below([2, 8, 600][@rng.below(3)]) },
+  }
+
+  Value { format, location }
+}
+
+fn Trial.random_location(edit self) -> Location {
   hops = [0, 1, 2, 3, 4 + @rng.below(12), 16][@rng.below(6)]
 
   // A long chain has only a few offsets that aren't zero, or it would nearly always be broken.
@@ -306,43 +318,43 @@ fn Trial.random_subject(edit self) -> Subject {
     offsets.push(if @rng.below(hops) < 3 { [-2, 0, 0, 0, 1, 0x2000][@rng.below(6)] } else { 0 })
   }
 
-  Subject {
+  Location {
     // The game never switches in bank 63.
     bank: if @names_banks { [none, none, 0, 0, 1, 1, 63][@rng.below(7)] } else { none },
     base: @near_edge(),
     offsets,
-    word_size,
-    is_signed: @rng.below(2) == 0,
-    bits: if @rng.below(3) == 0 { (low, high) } else { none },
-    count: if @rng.below(3) == 0 { none } else { 1 + @rng.below([2, 8, 600][@rng.below(3)]) },
   }
 }
 
-// Most of a collection's chains are short, so that it's seldom broken as a whole.
-fn Trial.random_anchor(edit self) -> Subject {
-  var subject = Subject { ..@random_subject(), is_signed: false, count: none }
-  if @rng.below(4) > 0 { subject.offsets.truncate(@rng.below(2)) }
-  subject
+// One unsigned number. Its chain is usually short, so that a collection is seldom broken as a
+// whole.
+fn Trial.random_number(edit self) -> Value {
+  Value { format, location } = @random_value()
+  hops = if @rng.below(4) > 0 { @rng.below(2) } else { location.offsets.size }
+  Value {
+    format: Format { ..format, is_signed: false, count: none },
+    location: Location { ..location, offsets: location.offsets.first_items(hops) },
+  }
 }
 
 fn Trial.random_distance(edit self) -> Int { [0, 0, 0, 1, 2, 0x100, 0x2000, 0xFFFF][@rng.below(8)] }
 
+fn Trial.random_member(edit self) -> Member {
+  var format = @random_value().format
+  format.count = format.count.map(items => 1 + items % 4)
+  Member { format, offset: @random_distance() }
+}
+
 fn Trial.random_group(edit self) -> Group {
   kind = Kind.all[@rng.below(3)]
-  var fields = List<Subject>()
-  for _ in 0..[1, 1, 2, 3, 16][@rng.below(5)] {
-    field = @random_subject()
-    count = field.count.map(items => 1 + items % 4)
-    fields.push(Subject { ..field, base: @random_distance(), offsets: [], count })
-  }
-
+  fields = List.filled_by([1, 1, 2, 3, 16][@rng.below(5)], _ => @random_member())
   Group {
     kind,
-    start: @random_anchor(),
+    start: @random_number().location,
     step: @random_distance(),
     limit: [1, 2, 3, 12][@rng.below(4)],
     fields,
-    count: if kind is not :list and @rng.below(2) == 0 { @random_anchor() } else { none },
+    count: if kind is not :list and @rng.below(2) == 0 { @random_number() } else { none },
   }
 }
 
@@ -356,7 +368,7 @@ fn Trial.toggle_watch(edit self) {
   }
 
   is_group = @has_collections and @rng.below(4) > 0
-  wanted: Wanted = if is_group { :group(@random_group()) } else { :one(@random_subject()) }
+  wanted: Wanted = if is_group { :group(@random_group()) } else { :one(@random_value()) }
   @hub.answer(id, parse.request(wanted.request(name)))
   last_lines =
     @model.finished.map(past => replay(past).lines(name, wanted)) else ["broken {name}\n"]
@@ -377,7 +389,7 @@ fn Trial.end_frame(edit self, number: Int) {
         if watch.last_lines.has(line) { continue }
         expected.add(line)
         match watch.wanted {
-          :one(subject) => @reported.extend(rarities_in(subject, line))
+          :one(value) => @reported.extend(rarities_in(value, line))
           :group(group) => @reported_sorts.add(sort_of_line(group, line))
         }
 
