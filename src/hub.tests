@@ -69,6 +69,11 @@ fn Replay.seen_by(self, location: Location) -> Replay {
   Replay { ..self, windows: Map.of_pairs([(0, bank), (1, bank), (2, bank), (3, bank)]) }
 }
 
+// Whether a location starts in a named bank that no window shows.
+fn Replay.is_switched_out(self, location: Location) -> Bool {
+  location.bank is some(bank) and location.base >= 0x8000 and not @windows.values().has(bank)
+}
+
 fn Replay.number(self, address: Int, size: Int) -> Int? {
   var total = 0
   for at in reverse address..address + size {
@@ -206,54 +211,68 @@ fn Wanted.request(self, name: Str) -> Text {
   }
 }
 
-// Kinds of watch that a game could draw and yet never test, because they were always broken.
-type Rarity = negative | bit_field | array_over_pages | longest_chain
+// The kinds of watch that a game's tools ask for.
+table Mix     | has_collections: Bool | names_banks: Bool {
+  values      | false                 | false
+  collections | true                  | false
+  banks       | true                  | true
+}
 
-fn rarities_in(value: Value, line: Str) -> List<Rarity> {
-  Rarity.all.filter(
-    rarity => line.starts_with("value") and match rarity {
-      :negative => line.contains(" -")
-      :bit_field => value.format.bits is not none
-      :array_over_pages => (value.format.count else 1) * value.format.word_size > 512
-      :longest_chain => value.location.offsets.size == 16
+// A game could draw a kind of watch and yet never test it, because it was always broken. So the
+// lines that tools are sent have to show each of these.
+fn Mix.features(self) -> List<Text> {
+  match self {
+    :values => ["negative number", "bit field", "array over pages", "longest chain"]
+    :collections => {
+      events = ["ends all", "ends more", "row reads", "row breaks", "breaks"]
+      Kind.all.flat_map(kind => events.map(event => "{kind.name} {event}"))
+        + ["list ends loop", "list ends broken"]
     }
-  )
-}
-
-// Names a collection's line by its kind and what it says, such as "list ends loop".
-fn sort_of_line(group: Group, line: Str) -> Text {
-  group.kind.name + match line.words().list() {
-    ["rows", _, _, ending] => " ends {ending}"
-    ["row", _, _, "broken"] => " row breaks"
-    ["row", ..] => " row reads"
-    else => " breaks"
+    :banks => ["value", "array", "table", "list", "count"].map(part => "{part} switched out")
   }
 }
 
-// Names the parts of a watch that start in a named bank that no window shows.
-fn Replay.switched_out_parts(self, wanted: Wanted) -> List<Text> {
-  parts: List<(Text, Location?)> = match wanted {
-    :one(value) => [("value", value.location)]
-    :group(group) => [(group.kind.name, group.start), ("count", group.count?.location)]
+// Which of those a watch's line shows.
+fn features_of(wanted: Wanted, line: Str, state: Replay) -> List<Text> {
+  var features = List<Text>()
+  match wanted {
+    :one(Value { format, location }) => {
+      if line.starts_with("value") {
+        if line.contains(" -") { features.push("negative number") }
+        if format.bits is not none { features.push("bit field") }
+        if (format.count else 1) * format.word_size > 512 { features.push("array over pages") }
+        if location.offsets.size == 16 { features.push("longest chain") }
+      }
+
+      if state.is_switched_out(location) { features.push("value switched out") }
+    }
+    :group(Group { kind, start, count, .. }) => {
+      features.push(
+        kind.name + match line.words().list() {
+          ["rows", _, _, ending] => " ends {ending}"
+          ["row", _, _, "broken"] => " row breaks"
+          ["row", ..] => " row reads"
+          else => " breaks"
+        }
+      )
+
+      if state.is_switched_out(start) { features.push("{kind.name} switched out") }
+      if count is some(value) and state.is_switched_out(value.location) {
+        features.push("count switched out")
+      }
+    }
   }
 
-  parts.filter_map(((name, part)) => {
-    location = try part
-    is_shown = @windows.values().has(try location.bank)
-    if is_shown or location.base < 0x8000 { none } else { name }
-  })
+  features
 }
 
 // Takes the same random steps in the hub and in the model.
 type Trial {
   rng: random.Rng,
-  has_collections: Bool,
-  names_banks: Bool,
+  mix: Mix,
   hub: Hub = Hub(64),
   model: Model = Model {},
-  reported: Set<Rarity> = Set(),
-  reported_sorts: Set<Text> = Set(),
-  reported_unseen: Set<Text> = Set(),
+  features_shown: Set<Text> = Set(),
 }
 
 fn Trial.near_edge(edit self) -> Int {
@@ -320,7 +339,7 @@ fn Trial.random_location(edit self) -> Location {
 
   Location {
     // The game never switches in bank 63.
-    bank: if @names_banks { [none, none, 0, 0, 1, 1, 63][@rng.below(7)] } else { none },
+    bank: if @mix.names_banks { [none, none, 0, 0, 1, 1, 63][@rng.below(7)] } else { none },
     base: @near_edge(),
     offsets,
   }
@@ -367,7 +386,7 @@ fn Trial.toggle_watch(edit self) {
     return
   }
 
-  is_group = @has_collections and @rng.below(4) > 0
+  is_group = @mix.has_collections and @rng.below(4) > 0
   wanted: Wanted = if is_group { :group(@random_group()) } else { :one(@random_value()) }
   @hub.answer(id, parse.request(wanted.request(name)))
   last_lines =
@@ -388,12 +407,7 @@ fn Trial.end_frame(edit self, number: Int) {
       for line in lines {
         if watch.last_lines.has(line) { continue }
         expected.add(line)
-        match watch.wanted {
-          :one(value) => @reported.extend(rarities_in(value, line))
-          :group(group) => @reported_sorts.add(sort_of_line(group, line))
-        }
-
-        @reported_unseen.extend(state.switched_out_parts(watch.wanted))
+        @features_shown.extend(features_of(watch.wanted, line, state))
       }
 
       watch.last_lines = lines
@@ -410,8 +424,9 @@ fn Trial.restart_emulator(edit self) {
   for id in 0..tool_count { expect @output(id) == "offline\nonline\n" }
 }
 
-fn play_game(seed: Int, has_collections: Bool = false, names_banks: Bool = false) -> Trial {
-  var trial = Trial { rng: random.new(seed), has_collections, names_banks }
+// Returns the features that the game showed.
+fn play_game(seed: Int, mix: Mix) -> Set<Text> {
+  var trial = Trial { rng: random.new(seed), mix }
   expect trial.hub.attach_emulator()
   for id in 0..tool_count {
     expect trial.hub.add_tool() == id and trial.output(id) == "online\n"
@@ -430,40 +445,14 @@ fn play_game(seed: Int, has_collections: Bool = false, names_banks: Bool = false
     for id in 0..tool_count { expect trial.hub.outbox_level(id) is :empty }
   }
 
-  trial
+  trial.features_shown
 }
 
-test "tools are told exactly what walking every chain at every frame's end would tell them" {
-  set_time_limit(120s)
+test "tools are told exactly the lines of a fresh walk of each watch that they don't have" {
+  set_time_limit(360s)
+  mix = each(Mix.all)
   first_seed = each(0, 10, 20)
-  var reported = Set<Rarity>()
-  for seed in first_seed..first_seed + 10 { reported.add_all(play_game(seed).reported) }
-  expect reported == Set.of(Rarity.all)
-}
-
-test "of a collection, tools are told exactly the lines of a fresh walk that they don't have" {
-  set_time_limit(120s)
-  first_seed = each(0, 10, 20)
-  var sorts = Set<Text>()
-  for seed in first_seed..first_seed + 10 {
-    sorts.add_all(play_game(seed, has_collections: true).reported_sorts)
-  }
-
-  expect sorts.has("list ends loop") and sorts.has("list ends broken")
-  for kind in Kind.all {
-    for event in ["ends all", "ends more", "row reads", "row breaks", "breaks"] {
-      expect sorts.has("{kind.name} {event}")
-    }
-  }
-}
-
-test "an address that names a bank is read as if all four windows showed it" {
-  set_time_limit(120s)
-  first_seed = each(0, 10, 20)
-  var parts = Set<Text>()
-  for seed in first_seed..first_seed + 10 {
-    parts.add_all(play_game(seed, has_collections: true, names_banks: true).reported_unseen)
-  }
-
-  expect parts == Set<Text>.of(["value", "array", "table", "list", "count"])
+  var shown = Set<Text>()
+  for seed in first_seed..first_seed + 10 { shown.add_all(play_game(seed, mix)) }
+  expect mix.features().filter(feature => not shown.has(feature)) == []
 }
