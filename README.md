@@ -1,13 +1,17 @@
 # Game Memory Watch Hub
 
-A broker between an emulator and the maps, timers and debugging panels that follow its game. The emulator publishes each frame's memory writes and bank switches. Tools name the values that they care about, and are told when those change, even as the game moves its objects.
+The hub lets maps, timers and debugging panels follow a running game, without each one having to query the emulator. The emulator sends the hub each frame's memory writes and bank switches. Each of those *tools* names the values that it cares about, and is told when they change, even as the game moves its objects.
 
 ## Try it
+
+Build the hub and start it:
 
     stet build
     tmp/main --port 7400
 
-The hub needs 120 MiB of memory for one tool, and 3,900 MiB for all 64 (see "Limits"). It listens only on 127.0.0.1, has no sign-in and saves nothing. In another terminal, this bash script plays both an emulator and a tool:
+It listens only on 127.0.0.1, has no sign-in and saves nothing. It needs 120 MiB of memory for one tool, and 3,900 MiB for all 64 (see "Memory").
+
+In another terminal, run this bash script, which plays both an emulator and a tool. The tool watches the hero's health, which is four bytes into the object that the pointer at 0x2000 points to.
 
 ```bash
 exec 3<>/dev/tcp/127.0.0.1/7400 4<>/dev/tcp/127.0.0.1/7400
@@ -138,33 +142,62 @@ Any other number of words is `bad_command`. Otherwise the first error that appli
 
 ### Limits
 
-The hub needs 60 MiB of its memory limit for itself, and has a place for one tool in each further 60 MiB, up to 64 tools. The next tool gets `error full`.
+A tool has to stay within these limits:
 
-| Memory limit | Under 120 MiB | 128 MiB | 256 MiB | 1 GiB | 3,900 MiB or more |
-|-|-|-|-|-|-|
-| Tools | None | 1 | 3 | 16 | 64 |
+- It may have 1,024 watches, and the next gets `too_many_watches`. A collection is one watch.
+- Its watches' values may take up to 64 KiB of the console's memory in all, and one that would pass that gets `too_many_bytes`. A collection counts MAX × (2 + its fields' bytes), whatever its kind or present size.
+- It needs one of the hub's *places*, of which there are up to 64. If none is free, its `subscribe` gets `error full`. That can happen to a tool that reconnects at once to a full hub, so it should try again.
 
-With under 120 MiB, the hub says so on standard error and exits with code 1 instead of listening. The limit is `STET_MEMORY`, as in `STET_MEMORY=256M`, or else the container's or the machine's memory. A container also counts the system's socket buffers, which the hub doesn't.
-
-Tools share no limit on memory, beyond the number of places, so every tool that's let in can use all of its own limits. A tool that reconnects at once to a full hub may get `error full`, and should try again.
-
-Each tool may have 1,024 watches, whose values take up to 64 KiB of the console's memory in all. A collection is one watch, and counts MAX × (2 + its fields' bytes), whatever its kind or present size.
-
-The messages that wait for a tool may count for up to 8 MiB. That estimates the hub's memory, and isn't the size of their text: each message counts 128 bytes, each reading in a frame 128 more, and each number 8. A collection that isn't broken counts 128 for each `rows` or `row` line instead of for its reading, in a reply as well as in a frame. So there's room for 31,775 frames that change one number (about 0.8 MiB of text), or 42 that change a `u8` array of all work RAM (about 2 MiB, if it's mostly zeros). What the hub has already taken out to send isn't counted. A tool that falls further behind gets the whole frames that fitted, then `error too_slow`, and is disconnected.
+Every tool that's let in can use all of its own limits, whatever the others do. Tools share no limit on memory, beyond the number of places. Nor do they share a limit on a frame's work, so heavy tools may delay the others.
 
 ### Keeping up
 
-`too_slow` is only for a tool that doesn't take what the hub is ready to send it. When the hub itself can't keep up, it holds the game's next frame back, so frames arrive late and nobody is dropped. Tools share no limit on a frame's work, so heavy tools may delay the others.
+A tool should read everything as soon as it's sent, and it then gets every frame. When the hub itself can't keep up, it holds the game's next frame back, so frames arrive late and nobody is dropped.
 
-The hub holds a frame back only for a tool that has over 4 MiB of messages waiting and is keeping up. A tool stops keeping up once it has left the hub waiting for 0.2 s more than it has made up for. It makes up for that with time in which the hub isn't waiting for it, and by 1 ms for each 128 KB that it takes. So a tool that stalls or reads slowly is usually found out before it has 4 MiB waiting, and delays nobody. With the largest frames, or in a fast-forward, the others may wait about 0.2 s while it's found out, or longer if it's nearly fast enough.
+If a tool doesn't take what the hub is ready to send it, its messages wait. Once they would pass 8 MiB, it gets the whole frames that fitted, then `error too_slow`, and is disconnected. To carry on, it has to connect again and ask for its watches again. A request waits while its tool is behind, so an `unwatch` may come too late to prevent `too_slow`.
 
-A request waits while its tool is behind, so an `unwatch` may come too late to prevent `too_slow`.
+There's room for 31,775 frames that change one number (about 0.8 MiB of text), or 42 that change a `u8` array of all work RAM (about 2 MiB, if it's mostly zeros).
+
+#### How waiting messages are counted
+
+The 8 MiB is an estimate of the hub's memory, and isn't the size of the text. Each message counts 128 bytes, each reading in a frame 128 more, and each number 8. A collection that isn't broken counts 128 for each `rows` or `row` line instead of for its reading, in a reply as well as in a frame. What the hub has already taken out to send isn't counted.
+
+#### When the hub waits for a tool
+
+The hub holds a frame back only for a tool that has over 4 MiB of messages waiting and is keeping up. A tool stops keeping up once it has left the hub waiting for 0.2 s more than it has made up for. It makes up for that with time in which the hub isn't waiting for it, and by 1 ms for each 128 KB that it takes.
+
+So a tool that stalls or reads slowly is usually found out before it has 4 MiB waiting, and delays nobody. With the largest frames, or in a fast-forward, the others may wait about 0.2 s while it's found out, or longer if it's nearly fast enough.
+
+## Running the hub
+
+### Memory
+
+The hub needs 60 MiB of its memory limit for itself, and has a place for one tool in each further 60 MiB, up to 64 tools.
+
+| Memory limit | Under 120 MiB | 128 MiB | 256 MiB | 1 GiB | 3,900 MiB or more |
+|-|-|-|-|-|-|
+| Places | None | 1 | 3 | 16 | 64 |
+
+With under 120 MiB, the hub says so on standard error and exits with code 1 instead of listening. The limit is `STET_MEMORY`, as in `STET_MEMORY=256M`, or else the container's or the machine's memory. A container also counts the system's socket buffers, which the hub doesn't.
+
+### Speed
 
 In one measurement, a frame that changed 200 chains and a 1 KiB map for each of 8 tools reached them all in 2 ms. One that relinked a list of 1,024 objects took 1.3 ms. With 64 tools, the largest frame of plain watches took 0.3 s, and one that moved every object of 21 lists of 1,024 rows took 0.5 s. The worst collections that were tried, 1,024 tables for each tool behind the longest chains, took 0.7 s a frame and 600 MB. When all of those tools stalled, read a little and stalled again, the hub reached 2 GB.
 
 ## How it works
 
-`machine` follows the emulator write by write. At a frame's end, `hub` takes a snapshot of the visible `memory` and of every bank, and `diff` finds the pages that changed. Each `tool` has a `watchlist`, which looks those pages up in its `readers` index. A watch's `topic` is a `query` or a `collection`, and each of its addresses has a *view*, which is a named bank or the game's own windows. It's walked again only if one of its own bytes changed, and moves in the index if the walk took a new route. `shape` turns bytes into the numbers of a `reading`, a `report` has the part of that which the tool lacks, and each `message` waits in an `outbox`. `talk` runs the connections, and `parse` reads their lines. `pace` judges whether a tool is keeping up, `capacity` how many clients fit in memory, and `spare` when a map should shrink.
+The modules are in src/, and a frame passes through them in this order.
+
+1. `talk` runs the connections, and `parse` reads their lines. `machine` follows the emulator write by write.
+2. At a frame's end, `hub` takes a snapshot of the visible `memory` and of every bank, and `diff` finds each `page` that changed. `unchanged` is its shortcut for the bytes that didn't.
+3. Each `tool` has a `watchlist`, which looks those pages up in its `readers` index. `spare` decides when their maps should shrink.
+4. A watch's `topic` is a `query` or a `collection`. Each of its addresses is a `chain`, and is read in a *view*, which is a named bank or the game's own windows. `shape` turns the bytes into the numbers of a `reading`.
+5. A `walk` holds a reading and the bytes that it depends on. A watch is walked again only if one of those changed, and moves in the index if the walk took a new route.
+6. A `report` has the part of a reading that the tool lacks, and each `message` waits in an `outbox` until `talk` sends it.
+
+`pace` judges whether a tool is keeping up, and `capacity` has the memory budget.
+
+To check a change, run `stet prove`, and then `stet test --scripts`. Besides each module's own tests, src/main.tests and src/scenes/ run the whole server on a simulated network, and src/hub.tests compares it with the plain model in src/model.tests. The scripts in test/ run the built program.
 
 ## What's proved
 
@@ -181,7 +214,7 @@ The proofs cover what the hub does between understanding a line and queueing the
 - A well-formed watch is accepted and kept unless its name is taken or it would pass a limit. `unwatch` removes just that watch. Each well-formed request gets one reply, and one that's refused is given the right reason and changes no watch.
 - An emulator is let in exactly when the hub has none. When one comes or goes, every tool keeps its watches and their readings, and is given a message that says so.
 - A tool's messages are queued in order, and each is passed to its connection once. If one would pass the 8 MiB limit, it and all later ones are left out, and the connection is told so. That it then sends `error too_slow` is only tested.
-- A memory limit gives the number of places that "Limits" says, and a hub never changes its number. A tool is let in exactly when the hub has a free place. One that joins, watches, unwatches or leaves doesn't change the console's memory, or another tool's watches or messages.
+- A memory limit gives the number of places that "Memory" says, and a hub never changes its number. A tool is let in exactly when the hub has a free place. One that joins, watches, unwatches or leaves doesn't change the console's memory, or another tool's watches or messages.
 
 These are proved too:
 
@@ -190,23 +223,25 @@ These are proved too:
 
 ## What's checked at run time
 
-That a connected tool is still in the hub's table, and that the count of tools so far fits in 56 bits. A failure of either could end the process.
+The hub checks that a connected tool is still in its table, and that the count of tools so far fits in 56 bits. A failure of either could end the process.
 
 ## What's only tested
 
-- That a line is parsed as the protocol says, and that a message is written as it says.
-- That a connection passes on each line that it reads and nothing else, so that a frame ends only when the emulator says so.
-- That it sends every message that it takes, promptly and in order.
-- That the hub serves every tool when all 64 have their fill of the longest lists, and each list loops.
-- That a game's pause, at any byte, changes nothing that its tools get.
-- That however a connection ends, it frees its own place and no other.
-- That a waiting `publish` gets `ok` as soon as the place is free, or else `error busy` after 5 s. That it holds nobody up, and costs the last emulator none of its frames.
-- That the hub starts with the places for its real memory limit, or exits if there are none, and that it stays up and serves every tool when each place is at its worst.
-- That a tool's watches take at most three times the memory that they would if they'd just been added, whatever came before.
-- That a tool that takes everything as soon as it's sent gets every frame. That includes when the hub says that it's ready for a frame, and that the frame then fits.
-- That a stalled or slow tool delays the others no more than "Keeping up" says, and that a tool that's behind gets its frames and its last error even if it goes on making requests.
-- Which first lines are closed with no reply.
-- That a new client gets `error full` if the hub has run out of connections.
-- The limit on a line's size, the 60 s timeouts, the 5 minutes that a disconnected tool has to catch up, and shutting down.
+The tests check these, and no proof does:
 
-The tests compare the hub with a plain model on random games, with signed words, bit fields, arrays of up to 600 items, chains of up to 16 pointers, collections of every kind and ending, and addresses that name a bank. They also run the whole server on a simulated network, with emulators that come and go at random times, and the built program at its limits. `slow/speed.py`, which the gate doesn't run, checks that watches that name no bank are as fast as before there were banks. The figures at the end of "Keeping up" were measured by hand, and nothing checks them.
+- A line is parsed as the protocol says, and a message is written as it says.
+- A connection passes on each line that it reads and nothing else, so a frame ends only when the emulator says so.
+- A connection sends every message that it takes, promptly and in order.
+- The hub serves every tool when all 64 have their fill of the longest lists, and each list loops.
+- A game's pause, at any byte, changes nothing that its tools get.
+- However a connection ends, it frees its own place and no other.
+- A waiting `publish` gets `ok` as soon as the place is free, or else `error busy` after 5 s. It holds nobody up, and costs the last emulator none of its frames.
+- The hub starts with the places for its real memory limit, or exits if there are none. It stays up and serves every tool when each place is at its worst.
+- A tool's watches take at most three times the memory that they would if they'd just been added, whatever came before.
+- A tool that takes everything as soon as it's sent gets every frame. That includes when the hub says that it's ready for a frame, and that the frame then fits.
+- A stalled or slow tool delays the others no more than "Keeping up" says. A tool that's behind gets its frames and its last error even if it goes on making requests.
+- The first lines that "The protocol" describes are closed with no reply.
+- A new client gets `error full` if the hub has run out of connections.
+- The limit on a line's size, the 60 s timeouts and the 5 minutes that a disconnected tool has to catch up are all kept, and the hub shuts down promptly.
+
+The tests compare the hub with a plain model on random games, with signed words, bit fields, arrays of up to 600 items, chains of up to 16 pointers, collections of every kind and ending, and addresses that name a bank. They also run the whole server on a simulated network, with emulators that come and go at random times, and the built program at its limits. `slow/speed.py`, which the gate doesn't run, checks that watches that name no bank are as fast as before there were banks. The figures under "Speed" were measured by hand, and nothing checks them.
