@@ -331,6 +331,7 @@ pub proof fn other_views_make_no_difference(
   prove every start: Int, number: Int {
     objects.list_pointer(a, start, number) == objects.list_pointer(b, start, number)
   } by {
+    // Each pointer is found from the one before it, so this goes along the list.
     same_link_in_view(objects, a, b, start, number)
   }
 }

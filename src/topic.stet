@@ -71,7 +71,12 @@ pub proof fn only_one_reading_is_fresh(topic: Topic, memory: Snapshot, a: Readin
   }
 }
 
-proof fn other_views_make_no_difference(topic: Topic, a: Snapshot, b: Snapshot, reading: Reading) {
+pub proof fn other_views_make_no_difference(
+  topic: Topic,
+  a: Snapshot,
+  b: Snapshot,
+  reading: Reading,
+) {
   require topic.is_fresh(a, reading)
   require every view: View {
     if topic.reads_in(view) { a.looks_like(b, view) }
